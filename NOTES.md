@@ -1,0 +1,15 @@
+# Notes
+
+## Open questions
+- **Does "can really return" take values into account?** We assume not, since that can't be decided in general. Every test may go either way, even `bne r1, r1, top`. Code that no path reaches is never a loop.
+- **What is code that can never run?** It has no way in, so none of the spec's four kinds is true of it. We put all of it in one region of a fifth kind, "unreachable code", at the end of the outline. Its jumps don't count as ways into other regions.
+- **What is the way out of a loop that never ends?** It has none, and the browser says so. The regions around it are drawn as if the routine could return from the loop's start.
+
+## Rules that must always hold
+1. Every instruction belongs to exactly one innermost region, and regions never partly overlap.
+2. Control enters a region only at its start, and always leaves it for the same place.
+3. A region is called a loop only if control can really return to its start.
+4. What a region is said to read and change is just what its instructions read and change.
+5. Going back always restores the previous position.
+6. No answer depends on visual layout: each is one line of short, plain sentences.
+7. Answers come at once, however large or deeply nested the routine is.

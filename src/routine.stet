@@ -1,0 +1,189 @@
+// Reads a routine from its listing.
+import graph { Graph }
+import ./machine { Comparison, Instruction, Operator, Register, Value }
+
+// Instructions and edges are numbered in 30 bits, and each takes at least two bytes of a listing.
+pub const max_listing_bytes = 2_000_000_000
+
+// Instructions are numbered from 0 in the listing's order, and the routine starts at the first.
+pub type Routine {
+  pub readonly instructions: List<Instruction> = [],
+  pub readonly lines: List<u32> = [],  // Each instruction's line in the listing.
+  // A node for each instruction, and a last one for the caller, which every `ret` leads to.
+  // A branch's first edge is the one that's taken if its test is true.
+  pub readonly flow: Graph = Graph.new(),
+  pub readonly labels: Map<Text, u32> = Map(),
+  pub readonly callees: List<Text> = [],
+  labeled: List<u32> = [],  // The values of `labels`, which are in rising order.
+}
+
+pub table Problem     | message: Str {
+  too_large           | "The listing is over 2 gigabytes."
+  empty               | "The routine has no instructions."
+  bad_name            | "A name has only letters, digits, dots and underscores, and no digit first."
+  repeated_label      | "This label is already defined."
+  trailing_label      | "This label has no instruction after it."
+  unknown_label       | "It goes to a label that is not defined."
+  unknown_instruction | "The machine has no such instruction."
+  missing_operand     | "An operand is missing."
+  extra_operand       | "There are too many operands."
+  bad_register        | "Expected a register, r0 through r15."
+  bad_value           | "Expected a register, or a signed decimal number that fits in 32 bits."
+  runs_off_end        | "Control runs past the last instruction. End with ret, jump or switch."
+}
+
+pub data Mistake { line: Int?, problem: Problem }
+
+pub fn Routine.label_of(self, instruction: u32) -> Str? {
+  at = @labeled.partition_point(labeled => labeled < instruction)
+  if @labeled.get(at) == instruction { @labels.key_at(at) } else { none }
+}
+
+// Returns the instruction on this line, or the next one if the line has none.
+pub fn Routine.instruction_from(self, line: Int) -> u32? {
+  at = @lines.partition_point(other => other < line)
+  if line >= 1 and at < @lines.size { u32(at) } else { none }
+}
+
+pub fn parse(listing: [u8]) -> Routine {
+  if listing.size > max_listing_bytes { fail Mistake { line: none, problem: :too_large } }
+
+  // Labels are collected first, since a jump may name a later one.
+  var routine = Routine {}, count = 0, unfollowed_label: Int? = none
+  each_statement(listing, (line, label, code) => {
+    if label is some(name) {
+      routine.add_label(name, u32(count))
+      unfollowed_label = line
+    }
+
+    if not code.is_empty() {
+      count += 1
+      unfollowed_label = none
+    }
+  })
+
+  if count == 0 { fail Mistake { line: none, problem: :empty } }
+  if unfollowed_label is some(line) { fail Mistake { line, problem: :trailing_label } }
+
+  each_statement(listing, (line, _, code) => {
+    if not code.is_empty() { routine.add_instruction(code, u32(line), count) }
+  })
+
+  routine.flow.end_node()
+  routine
+}
+
+// Passes on each line's number, label and code, and adds the line's number to any problem.
+fn each_statement(listing: [u8], handle: fn(Int, [u8]?, [u8]) fails Problem) {
+  var line = 0
+  for text in (listing.strip_prefix("\u{feff}") else listing).split('\n') {
+    line += 1
+    (statement, _) = text.cut(';')
+    (first, rest) = statement.cut(':')
+    label = if rest is none { none } else { first.trim() }
+    handle(line, label, (rest else first).trim()) catch problem { fail Mistake { line, problem } }
+  }
+}
+
+fn Routine.add_label(edit self, word: [u8], instruction: u32) {
+  if @labels.put(parse_name(word), instruction) is not none { fail Problem.repeated_label }
+  @labeled.push(instruction)
+}
+
+fn Routine.add_instruction(edit self, code: [u8], line: u32, caller: Int) {
+  var words = Words { rest: code }
+  instruction = parse_instruction(edit words, edit @callees)
+  match instruction {
+    :jump | :branch(_, _, _) => @add_edge_to(words.name())
+    :switch(_) => loop {
+      @add_edge_to(words.name())
+      if words.is_finished() { break }
+    }
+    :ret(_) => @flow.add(caller)
+    else => {}
+  }
+
+  if not words.is_finished() { fail Problem.extra_operand }
+  if instruction is not (:jump | :switch(_) | :ret(_)) {
+    next = @instructions.size + 1
+    if next == caller { fail Problem.runs_off_end }
+    @flow.add(next)
+  }
+
+  @flow.end_node()
+  @instructions.push(instruction)
+  @lines.push(line)
+}
+
+fn Routine.add_edge_to(edit self, label: Str) {
+  target = @labels.get(label) else fail Problem.unknown_label
+  @flow.add(target)
+}
+
+// Reads an instruction as far as its labels, if it has any.
+fn parse_instruction(edit words: Words, edit callees: List<Text>) -> Instruction {
+  mnemonic = words.next().utf8() else fail Problem.unknown_instruction
+  if Operator.from_name(mnemonic) is some(operator) {
+    return :compute(operator, words.register(), words.register(), words.value())
+  }
+
+  if Comparison.from_name(mnemonic) is some(comparison) {
+    return :branch(comparison, words.register(), words.value())
+  }
+
+  match mnemonic {
+    "move" => :move(words.register(), words.value())
+    "load" => :load(words.register(), words.value())
+    "store" => :store(words.register(), words.value())
+    "in" => :input(words.register())
+    "out" => :output(words.value())
+    "call" => {
+      callees.push(words.name())
+      :call(u32(callees.size - 1))
+    }
+    "nop" => :nop
+    "jump" => :jump
+    "switch" => :switch(words.register())
+    "ret" => :ret(if words.is_finished() { none } else { words.value() })
+    else => fail Problem.unknown_instruction
+  }
+}
+
+const separators = ascii_set(" \t,")
+const name_bytes = ascii_set_where(c => c is 'a'..='z' | 'A'..='Z' | '0'..='9' | '_' | '.')
+
+type Words { rest: [u8] }
+
+fn Words.is_finished(self) -> Bool { @rest.is_empty() }
+
+fn Words.next(edit self) -> [u8] {
+  if @is_finished() { fail Problem.missing_operand }
+  end = @rest.find_in_or_end(separators)
+  word = @rest[..end]
+  @rest = @rest[@rest.skip(end, separators)..]
+  word
+}
+
+fn Words.name(edit self) -> Str { parse_name(@next()) }
+
+fn Words.register(edit self) -> Register { parse_register(@next()) else fail Problem.bad_register }
+
+fn Words.value(edit self) -> Value {
+  word = @next()
+  if parse_register(word) is some(number) { return :register(number) }
+  number = word.to_int() else fail Problem.bad_value
+  :number(i32.of(number) else fail Problem.bad_value)
+}
+
+fn parse_register(word: [u8]) -> Register? {
+  digits = try word.strip_prefix("r")
+  Register.of(try digits.parse_digits(10))
+}
+
+fn parse_name(word: [u8]) -> Str {
+  if word.is_empty() or word[0].is_digit() or word.skip(0, name_bytes) < word.size {
+    fail Problem.bad_name
+  }
+
+  word.utf8() else panic("a name is ASCII")
+}

@@ -1,0 +1,149 @@
+// Puts a routine's instructions in reading order, where every region is one unbroken range.
+//
+// An instruction *dominates* those that control can't reach without passing it. A region is all
+// that its start dominates, less all that its way out dominates. So the order is a walk down the
+// tree of dominators, in which the only child that could lead to such a way out comes last.
+import graph { Dominators, Graph }
+
+// A *position* is an index in the reading order. Code that can't run follows the rest, and the
+// caller comes last.
+pub data Order {
+  nodes: List<u32>,      // The flow graph's node at each position.
+  positions: List<u32>,  // Each node's position.
+  live_count: Size,      // How many instructions control can reach.
+  // For each live position, where the range that it dominates ends, if that has just one way out.
+  single_exit_ends: List<u32?>,
+  flow: Graph,  // The edges of `live_flow`, between positions.
+}
+
+// The graph's first node is the routine's start, and its last is the caller.
+pub fn reading_order(routine_flow: Graph) -> Order {
+  flow = live_flow(routine_flow)
+  caller = flow.node_count - 1
+  dominators = flow.dominators(0)
+  subtrees = measure_subtrees(flow, dominators)
+
+  var nodes = List<u32>(), single_exit_ends = List<u32?>(), pending: List<u32> = [0]
+  while pending.pop() is some(node) {
+    subtree = subtrees[node]
+    single_exit_ends.push(
+      if subtree.has_one_exit() { u32(nodes.size) + subtree.size } else { none }
+    )
+    nodes.push(node)
+
+    first_child = pending.size
+    for child in dominators.tree.successors(node) {
+      if child != caller { pending.push(child) }
+    }
+
+    arrange_last_first(edit pending[first_child..], subtrees)
+  }
+
+  live_count = nodes.size
+  for node, subtree in subtrees {
+    if subtree.size == 0 { nodes.push(u32(node)) }
+  }
+
+  var positions = List.filled(nodes.size, u32(0))
+  for position, node in nodes { positions[node] = u32(position) }
+
+  reordered = Graph.of(nodes, (edit edges, node) => {
+    for target in flow.successors(node) { edges.add(positions[target]) }
+  })
+
+  Order { nodes, positions, live_count, single_exit_ends, flow: reordered }
+}
+
+// Drops the edges of code that can't run, and adds one to the caller from the start of each endless
+// loop. The search for regions relies on every instruction having a path to the caller.
+fn live_flow(flow: Graph) -> Graph {
+  caller = flow.node_count - 1
+  is_live = flow.reached([0])
+  components = flow.strongly_connected_components()
+  var has_exit = List.filled(components.count, false)
+  var first_entry = List.filled(components.count, u32(caller))
+  first_entry[components.labels[0]] = 0
+  for node, component in components.labels {
+    if not is_live[node] { continue }
+    for target in flow.successors(node) {
+      entered = components.labels[target]
+      if entered == component { continue }
+      has_exit[component] = true
+      first_entry[entered] = min(first_entry[entered], target)
+    }
+  }
+
+  Graph.filled_by(flow.node_count, (edit edges, node) => {
+    if node == caller or not is_live[node] { return }
+    for target in flow.successors(node) { edges.add(target) }
+    component = components.labels[node]
+    if not has_exit[component] and first_entry[component] == node { edges.add(caller) }
+  })
+}
+
+// An edge's target, packed so that an edge is smaller if it leaves more levels of the tree.
+type Escape = u64
+
+const no_escape: Escape = u64.max_value()
+
+// An edge back to a dominator stays inside that one's subtree, so it leaves a level fewer than
+// another edge to the same depth.
+fn escape(target: u32, target_depth: u32, is_back_edge: Bool) -> Escape {
+  (u64(target_depth) << 33) | (u64(is_back_edge) << 32) | u64(target)
+}
+
+// A node and all that it dominates. The caller belongs to none, and is above them all, at depth 0.
+type Subtree {
+  depth: u32 = 0,
+  size: u32 = 0,
+  farthest: Escape = no_escape,
+  next_farthest: Escape = no_escape,
+}
+
+fn Subtree.note(edit self, edge: Escape) {
+  if edge == @farthest { return }
+  @next_farthest = min(@next_farthest, max(@farthest, edge))
+  @farthest = min(@farthest, edge)
+}
+
+// The farthest edge always leaves, on the path to the caller.
+fn Subtree.has_one_exit(self) -> Bool { @next_farthest >= escape(0, @depth, true) }
+
+fn measure_subtrees(flow: Graph, dominators: Dominators) -> List<Subtree> {
+  caller = flow.node_count - 1
+  var subtrees = List.filled(flow.node_count, Subtree {})
+  var parents_first = List<u32>(), pending: List<(u32, u32)> = [(0, 1)]
+  while pending.pop() is some((node, depth)) {
+    subtrees[node].depth = depth
+    parents_first.push(node)
+    for child in dominators.tree.successors(node) {
+      if child != caller { pending.push((child, depth + 1)) }
+    }
+  }
+
+  for node in reverse parents_first {
+    var subtree = Subtree { depth: subtrees[node].depth, size: 1 }
+    for target in flow.successors(node) {
+      subtree.note(escape(target, subtrees[target].depth, dominators.dominates(target, node)))
+    }
+
+    for child in dominators.tree.successors(node) {
+      subtree.size += subtrees[child].size
+      subtree.note(subtrees[child].farthest)
+      subtree.note(subtrees[child].next_farthest)
+    }
+
+    subtrees[node] = subtree
+  }
+
+  subtrees
+}
+
+// Children are read in the listing's order, except that one which escapes farthest is read last.
+fn arrange_last_first(edit children: [u32], subtrees: [Subtree]) {
+  if children.size < 2 { return }
+  children.sort()
+  children.reverse()
+  farthest = children.find_min_by(child => subtrees[child].farthest) else panic("there's a child")
+  for at in reverse 0..farthest { children.swap(at, at + 1) }
+}

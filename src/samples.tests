@@ -26,3 +26,18 @@ pub fn random_flow(seed: u64) -> List<List<Int>> {
     }
   })
 }
+
+// Passes on every flow graph of this size whose instructions have one or two targets.
+pub fn each_flow(size: Size, check: fn([List<Int>])) {
+  var choices = List<List<Int>>()
+  for first in 0..=size {
+    choices.push([first])
+    for second in 0..first { choices.push([first, second]) }
+  }
+
+  for number in 0..choices.size.pow(size) {
+    check(
+      List.filled_by(size, node => copy choices[number / choices.size.pow(node) % choices.size])
+    )
+  }
+}

@@ -2,7 +2,7 @@
 
 ## Open questions
 - **Does "can really return" take values into account?** We assume not, since that can't be decided in general. Every test may go either way, even `bne r1, r1, top`. Code that no path reaches is never a loop.
-- **What is code that can never run?** It has no way in, so none of the spec's four kinds is true of it. We put all of it in one region of a fifth kind, "unreachable code", at the end of the outline. Its jumps don't count as ways into other regions.
+- **What is code that can never run?** It has no way in, so none of the spec's four kinds is true of it. We put all of it in one region that's called "unreachable code". The top of the outline is then just called a "routine", with the live code and the unreachable code as its two parts. Its jumps don't count as ways into other regions.
 - **What is the way out of a loop that never ends?** It has none, and the browser says so. The regions around it are drawn as if the routine could return from the loop's start.
 
 ## Rules that must always hold

@@ -28,7 +28,7 @@ pub fn random_flow(seed: u64) -> List<List<Int>> {
 }
 
 // Passes on every flow graph of this size whose instructions have one or two targets.
-pub fn each_flow(size: Size, check: fn([List<Int>])) {
+pub fn each_flow<E>(size: Size, check: fn([List<Int>]) fails E) {
   var choices = List<List<Int>>()
   for first in 0..=size {
     choices.push([first])
@@ -40,4 +40,24 @@ pub fn each_flow(size: Size, check: fn([List<Int>])) {
       List.filled_by(size, node => copy choices[number / choices.size.pow(node) % choices.size])
     )
   }
+}
+
+// Writes a routine with this flow, but for one more instruction at the end, which returns.
+pub fn to_listing(flow: [List<Int>]) -> Text {
+  var listing = ""
+  for node, targets in flow {
+    register = "r{node % 16}"
+    code = match targets {
+      [next] if next == node + 1 and node % 5 == 4 => "store {register}, -{node}"
+      [next] if next == node + 1 => "add {register}, r{node * 7 % 16}, 1"
+      [target] if target == flow.size => "ret {register}"
+      [target] => "jump L{target}"
+      [target, next] if next == node + 1 => "blt {register}, 0, L{target}"
+      else => "switch {register}, {targets.map(target => "L{target}").join(", ")}"
+    }
+
+    listing.add("L{node}: {code}\n")
+  }
+
+  listing + "L{flow.size}: ret\n"
 }

@@ -6,7 +6,7 @@
 // longest sequences of them, and the straight runs of instructions inside those.
 import ./order { Order }
 
-pub type Shape = sequence | prime | unreachable
+pub type Shape = sequence | prime | unreachable | live_and_dead
 pub data Span { start: u32, end: u32, shape: Shape }
 
 // Returns the regions by where they end, inner ones first. The last is the whole routine.
@@ -16,9 +16,8 @@ pub fn find(order: Order) -> List<Span> {
   count = u32(order.nodes.size - 1)
   if live_count < count {
     spans.push(Span { start: live_count, end: count, shape: :unreachable })
-  }
-
-  if live_count < count or spans.is_empty() {
+    spans.push(Span { start: 0, end: count, shape: :live_and_dead })
+  } else if spans.is_empty() {
     spans.push(Span { start: 0, end: count, shape: :sequence })
   }
 

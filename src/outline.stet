@@ -1,0 +1,147 @@
+// A routine's regions, with what kind each is and what it reads and changes.
+import graph { Graph }
+import ./machine { Locations, nowhere }
+import ./order { reading_order }
+import ./routine { Routine }
+import ./spans { Shape }
+import ./tree { Extent, Part, Tree }
+
+pub table Kind | noun: Str          | plural: Str {
+  sequence     | "sequence"         | "sequences"
+  choice       | "choice"           | "choices"
+  loop         | "loop"             | "loops"
+  tangle       | "tangle"           | "tangles"
+  unreachable  | "unreachable code" | "unreachable code"
+  routine      | "routine"          | "routines"  // Holds the live code and the unreachable code, if there's any.
+}
+
+// Joins two nodes of the routine's flow graph.
+pub data Edge { from: u32, to: u32 }
+
+pub data Region {
+  kind: Kind = :sequence,
+  reads: Locations = nowhere,
+  changes: Locations = nowhere,
+  test_count: u32 = 0,      // The branches and switches that are its own parts.
+  exit: Edge? = none,       // One of the edges that leave it, which all go to the same place.
+  to_start: Edge? = none,   // An edge from one of its parts back to its start.
+  to_middle: Edge? = none,  // An edge that closes a circle of its parts, and avoids its start.
+}
+
+pub type Outline {
+  pub readonly routine: Routine,
+  pub readonly tree: Tree,
+  pub readonly regions: List<Region> = [],  // By the tree's numbers.
+  nodes: List<u32>,                         // By position.
+  positions: List<u32>,                     // By node.
+}
+  claim @regions.size == @tree.extents.size
+  claim every region in @regions {
+    if region.exit is some(edge) { is_real(@routine.flow, edge) }
+  }
+  // Every loop holds an instruction that leads straight to the loop's start.
+  claim every number, region in @regions {
+    if region.kind is :loop {
+      region.to_start is some(edge)
+        and is_real(@routine.flow, edge)
+        and leads_to_start(@nodes, @positions, @tree.extents[number], edge)
+    }
+  }
+
+spec fn is_real(flow: Graph, edge: Edge) -> Bool {
+  edge.from < flow.node_count and flow.successors(edge.from).has(edge.to)
+}
+
+spec fn leads_to_start(nodes: [u32], positions: [u32], extent: Extent, edge: Edge) -> Bool {
+  positions.get(edge.from) is some(from)
+    and extent.start <= from < extent.end
+    and nodes.get(extent.start) == edge.to
+}
+
+pub fn Outline.new(take routine: Routine) -> Outline {
+  ordered = reading_order(routine.flow)
+  found = spans.find(ordered)
+  ranks = finishing_ranks(routine.flow)
+  tree = Tree.new(routine.instructions.size)
+  var outline = Outline { routine, tree, nodes: ordered.nodes, positions: ordered.positions }
+  for span in found {
+    outline.add_region(Extent { start: span.start, end: span.end }, span.shape, ranks)
+  }
+
+  outline
+}
+
+// Numbers the live nodes in the order that a depth-first search finishes them. An edge leads to a
+// lower rank unless it closes a circle.
+fn finishing_ranks(flow: Graph) -> List<u32> {
+  var ranks = List.filled(flow.node_count, u32(0))
+  for rank, node in flow.postorder([0]) { ranks[node] = u32(rank) }
+  ranks
+}
+
+// It looks only at the region's own parts, so that deep nesting costs nothing extra.
+fn Outline.add_region(edit self, extent: Extent, shape: Shape, ranks: [u32]) {
+  number = @tree.wrap(extent)
+  view = View { extent, start: @nodes[extent.start], positions: @positions, ranks }
+  var region = Region {}
+  for part in @tree.parts(:region(number)) {
+    match part {
+      :region(inner_number) => {
+        inner = @regions[inner_number]
+        region.note_effects(inner.reads, inner.changes)
+        if inner.exit is some(edge) { region.note_edge(edge, view) }
+      }
+      :instruction(position) => {
+        from = @nodes[position]
+        instruction = @routine.instructions[from]
+        region.note_effects(instruction.reads(), instruction.changes())
+        if shape is :unreachable { continue }
+        targets = @routine.flow.successors(from)
+        if targets.size > 1 { region.test_count += 1 }
+        for to in targets { region.note_edge(Edge { from, to }, view) }
+      }
+    }
+  }
+
+  region.kind = kind_of(shape, region.to_start is not none, region.to_middle is not none)
+  @regions.push(region)
+}
+
+table kind_of(shape: Shape, returns_to_start: Bool, circles_elsewhere: Bool) -> Kind {
+  :sequence      | _     | _     => :sequence
+  :unreachable   | _     | _     => :unreachable
+  :live_and_dead | _     | _     => :routine
+  :prime         | _     | true  => :tangle
+  :prime         | true  | false => :loop
+  :prime         | false | false => :choice
+}
+
+// What it takes to tell where an edge leads, as seen from one region.
+data View { extent: Extent, start: u32, positions: [u32], ranks: [u32] }
+
+fn Region.note_edge(edit self, edge: Edge, view: View) {
+  if not (view.extent.has(view.positions[edge.from]) and view.extent.has(view.positions[edge.to])) {
+    @exit = edge
+  } else if edge.to == view.start {
+    @to_start = edge
+  } else if view.ranks[edge.to] >= view.ranks[edge.from] {
+    @to_middle = edge
+  }
+}
+
+fn Region.note_effects(edit self, reads: Locations, changes: Locations) {
+  @reads = @reads.union(reads)
+  @changes = @changes.union(changes)
+}
+
+// Returns the instruction by which control enters a part.
+pub fn Outline.start_of(self, part: Part) -> u32 { @nodes[@tree.extent(part).start] }
+
+pub fn Outline.part_for(self, instruction: u32) -> Part { :instruction(@positions[instruction]) }
+
+// Returns what a part reads, and what it changes.
+pub fn Outline.effects(self, part: Part) -> (Locations, Locations) {
+  if part is :region(number) { return (@regions[number].reads, @regions[number].changes) }
+  instruction = @routine.instructions[@start_of(part)]
+  (instruction.reads(), instruction.changes())
+}

@@ -1,0 +1,123 @@
+import ./model { Nodes, has, only }
+import ./samples { each_flow, random_flow, to_listing }
+
+fn Outline.members(self, part: Part) -> Nodes {
+  if part is :instruction(_) { return only(@start_of(part)) }
+  var nodes: Nodes = 0
+  for inner in @tree.parts(part) {
+    inner_nodes = @members(inner)
+    expect (nodes & inner_nodes) == 0
+    nodes |= inner_nodes
+  }
+
+  expect nodes.count_ones() == @tree.extent(part).size()
+  nodes
+}
+
+// Returns a flow graph with a node for each part, and only the edges that stay among them.
+fn flow_between(outline: Outline, flow: [List<Int>], parts: [Part]) -> List<List<Int>> {
+  members = parts.map(part => outline.members(part))
+  List.filled_by(parts.size, from => {
+    targets = model.targets_of(flow, members[from])
+    List.filled_by(parts.size, to => to).filter(to => {
+      (targets & members[to]) != 0 and (to != from or parts[from] is :instruction(_))
+    })
+  })
+}
+
+fn can_return(flow: [List<Int>], start: Int, avoided: Nodes = 0) -> Bool {
+  has(model.targets_of(flow, model.reached(flow, start, avoided)), start)
+}
+
+fn check_kind(outline: Outline, flow: [List<Int>], number: u32) {
+  parts = outline.tree.parts(:region(number))
+  between = flow_between(outline, flow, parts)
+  later = List.filled_by(parts.size - 1, at => at + 1)
+  is_in_line = later.all(at => {
+    before = outline.members(parts[at - 1])
+    (model.targets_of(flow, before) & ~before & ~outline.members(parts[at])) == 0
+  })
+
+  expected: Kind = if later.any(at => can_return(between, at, only(0))) {
+    :tangle
+  } else if can_return(between, 0) {
+    :loop
+  } else if is_in_line {
+    :sequence
+  } else {
+    :choice
+  }
+
+  expect outline.regions[number].kind == expected
+}
+
+fn check_effects(outline: Outline, part: Part) {
+  nodes = outline.members(part)
+  var reads = nowhere, changes = nowhere
+  for node, instruction in outline.routine.instructions {
+    if not has(nodes, node) { continue }
+    reads = reads.union(instruction.reads())
+    changes = changes.union(instruction.changes())
+  }
+
+  expect outline.effects(part) == (reads, changes)
+}
+
+fn check_rules(sample: [List<Int>]) {
+  outline = Outline(routine.parse(to_listing(sample)))
+  flow = outline.routine.flow.to_lists()[..sample.size + 1]
+  live = model.reached(flow, 0)
+  expect outline.members(outline.tree.root()) == only(flow.size) - 1
+  for number, region in outline.regions {
+    part = Part.region(u32(number))
+    nodes = outline.members(part)
+    check_effects(outline, part)
+    expect (region.kind is :unreachable) == ((nodes & live) == 0)
+    if region.kind is :unreachable { continue }
+
+    start = outline.start_of(part)
+    expect model.entries(flow, live, nodes) == only(start)
+    exits = model.targets_of(flow, nodes & live) & ~nodes
+    expect exits == if region.exit is some(edge) { only(edge.to) } else { 0 }
+    if region.kind is :loop { expect has(live, start) and can_return(flow, start, ~nodes) }
+    expect (region.kind is :routine) == not model.is_within(nodes, live)
+    if region.kind is not :routine { check_kind(outline, flow, u32(number)) }
+  }
+}
+
+test "the regions of every small routine keep the rules" {
+  set_time_limit(120s)
+  for size in 1..=4 { each_flow(size, check_rules) }
+}
+
+test "the regions of larger routines keep the rules" (seed: u32) {
+  set_time_limit(120s)
+  for variation in 0..20 { check_rules(random_flow(u64(seed) * 20 + u64(variation))) }
+}
+
+fn Outline.sketch(self, part: Part) -> Text {
+  :region(number) = part else return "{@routine.lines[@start_of(part)]}"
+  "{@regions[number].kind.name}({@tree.parts(part).map(inner => @sketch(inner)).join(" ")})"
+}
+
+// Takes a listing with slashes between its lines, and shows its outline by their numbers.
+fn sketch_of(listing: Str) -> Text {
+  outline = Outline(routine.parse(listing.replace("/", "\n")))
+  outline.sketch(outline.tree.root())
+}
+
+test sketch_of {
+  "ret"                                         => "sequence(1)"
+  "a: jump a"                                   => "loop(1)"
+  "beq r1 0 a / nop / jump b / a: nop / b: ret" => "sequence(choice(1 sequence(2 3) 4) 5)"
+  "beq r1 0 a / beq r2 0 b / a: nop / b: ret"   => "sequence(choice(1 2 3) 4)"
+  "a: beq r1 0 b / nop / jump a / b: ret"       => "sequence(loop(1 sequence(2 3)) 4)"
+  "jump b / a: nop / b: beq r1 0 a / ret"       => "sequence(1 loop(3 2) 4)"
+  "beq r1 0 b / a: nop / b: beq r2 0 a / ret"   => "sequence(tangle(1 2 3) 4)"
+  "a: in r1 / beq r1 0 a / out r1 / jump a"     => "loop(1 choice(2 sequence(3 4)))"
+  "ret / a: nop / jump a"                       => "routine(1 unreachable(2 3))"
+}
+
+test "a jump to an earlier line doesn't make a loop" {
+  expect sketch_of("jump b / a: ret / b: jump a") == "sequence(1 3 2)"
+}

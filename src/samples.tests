@@ -2,6 +2,8 @@
 // for the caller.
 import graph { Graph }
 import random
+import ./outline { Outline }
+import ./routine
 
 pub fn to_graph(targets: [List<Int>]) -> Graph {
   Graph.filled_by(targets.size + 1, (edit edges, node) => {
@@ -61,3 +63,6 @@ pub fn to_listing(flow: [List<Int>]) -> Text {
 
   listing + "L{flow.size}: ret\n"
 }
+
+// Takes a listing with slashes between its lines.
+pub fn outline_of(listing: Str) -> Outline { Outline(routine.parse(listing.replace("/", "\n"))) }

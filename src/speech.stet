@@ -1,0 +1,131 @@
+// Puts the outline into short sentences, with no symbols that a screen reader might skip.
+import ./machine { Instruction, Locations, Value }
+import ./outline { Outline, Region }
+import ./routine { Routine }
+import ./tree { Part }
+
+// A description only counts the registers if there are more than this.
+const brief_register_count = 4
+
+// Compilers make very long names, and a listener needs only the beginning.
+const spoken_name_size = 40
+
+// Says where a part stands in its region, and what it is.
+pub fn describe(outline: Outline, part: Part) -> Text {
+  place = if outline.tree.siblings(part) is some((siblings, index)) {
+    "Part {(index + 1).with_commas()} of {siblings.size.with_commas()}."
+  } else {
+    "Top."
+  }
+
+  routine = outline.routine
+  start = outline.start_of(part)
+  line = labeled_line(routine, start)
+  :region(number) = part else return "{place} {capitalized(line)}: {action(routine, start)}."
+
+  region = outline.regions[number]
+  size = outline.tree.extent(part).size()
+  part_count = outline.tree.parts(part).size
+  var text =
+    "{place} {capitalized(region.kind.noun)} at {line}, with {size.with_noun("instruction")}"
+  if part_count < size { text.add(" in {part_count.with_noun("part")}") }
+  text.add(". ")
+  if control_note(routine, region, start) is some(note) { text.add("{note} ") }
+  if region.exit is none and region.kind is not :unreachable { text.add("It never ends. ") }
+  text.add("Reads {locations(region.reads, brief_register_count)}. ")
+  text + "Changes {locations(region.changes, brief_register_count)}."
+}
+
+// Says what makes a region the kind that it is.
+fn control_note(routine: Routine, region: Region, start: u32) -> Text? {
+  match region.kind {
+    :choice => {
+      question = match routine.instructions[start] {
+        :branch(comparison, left, right) => "whether r{left} {comparison.spoken} {value(right)}"
+        :switch(selector) => "the value of r{selector}"
+        else => panic("a choice starts with a test")
+      }
+
+      if region.test_count == 1 { return "It tests {question}." }
+      "It has {Int(region.test_count).with_noun("test")}. The first is {question}."
+    }
+    :loop => {
+      edge = region.to_start else panic("a loop has an edge to its start")
+      "It goes back to its start from {line_of(routine, edge.from)}."
+    }
+    :tangle => {
+      edge = region.to_middle else panic("a tangle has an edge to its middle")
+      "It circles from {line_of(routine, edge.from)} to {line_of(routine, edge.to)}, which is not its start."
+    }
+    :routine => "Its second part can never run."
+    :sequence | :unreachable => none
+  }
+}
+
+fn action(routine: Routine, instruction: u32) -> Text {
+  targets = routine.flow.successors(instruction)
+  match routine.instructions[instruction] {
+    :move(to, source) => "set r{to} to {value(source)}"
+    :compute(operator, to, left, right) => "set r{to} to r{left} {operator.spoken} {value(right)}"
+    :load(to, address) => "load r{to} from memory at {value(address)}"
+    :store(from, address) => "store r{from} in memory at {value(address)}"
+    :input(to) => "read input into r{to}"
+    :output(source) => "output {value(source)}"
+    :call(callee) => "call {spoken_name(routine.callees[callee])}"
+    :nop => "do nothing"
+    :jump => "go to {line_of(routine, targets[0])}"
+    :branch(comparison, left, right) => {
+      "if r{left} {comparison.spoken} {value(right)}, go to {line_of(routine, targets[0])}"
+    }
+    :switch(selector) => "switch on r{selector}, with {targets.size.with_noun("way")}"
+    :ret(some(returned)) => "return {value(returned)}"
+    :ret(none) => "return"
+  }
+}
+
+// Lists the locations, but only counts the registers if there are more than `max_named`.
+pub fn locations(set: Locations, max_named: Int = machine.register_count) -> Text {
+  var names = List<Text>()
+  for number in 0..machine.register_count {
+    if set.has(machine.register(u8(number))) { names.push("r{number}") }
+  }
+
+  if names.size > max_named { names = ["{names.size} registers"] }
+  if set.has(machine.memory) { names.push("memory") }
+  if set.has(machine.input) { names.push("input") }
+  if set.has(machine.output) { names.push("output") }
+  spoken_list(names)
+}
+
+fn spoken_list(items: [Text]) -> Text {
+  last = items.last() else return "nothing"
+  if items.size == 1 { last } else { "{items[..items.size - 1].join(", ")} and {last}" }
+}
+
+fn value(operand: Value) -> Text {
+  match operand {
+    :register(number) => "r{number}"
+    :number(number) if number < 0 => "negative {(-Int(number)).with_commas()}"
+    :number(number) => Int(number).with_commas()
+  }
+}
+
+fn line_of(routine: Routine, instruction: u32) -> Text {
+  "line {Int(routine.lines[instruction]).with_commas()}"
+}
+
+fn labeled_line(routine: Routine, instruction: u32) -> Text {
+  line = line_of(routine, instruction)
+  label = routine.label_of(instruction) else return line
+  "{line}, label {spoken_name(label)}"
+}
+
+fn spoken_name(name: Str) -> Text {
+  if name.size <= spoken_name_size {
+    name
+  } else {
+    "{name.first_bytes(spoken_name_size)} and so on"
+  }
+}
+
+fn capitalized(words: Str) -> Text { words[..1].upper_ascii() + words[1..] }

@@ -1,0 +1,84 @@
+// Moves around an outline, and remembers the way back.
+import ./command { Command, Move, Question }
+import ./outline { Outline }
+import ./speech
+import ./tree { Part }
+
+pub type Browser {
+  here: Part,
+  history: List<Part> = [],  // The earlier positions, with the latest last.
+}
+
+pub fn Browser.new(outline: Outline) -> Browser { Browser { here: outline.tree.root() } }
+
+// Carries out a command, and returns the answer.
+pub fn Browser.obey(edit self, outline: Outline, typed: Command) -> Text {
+  claim is_step(old self, typed, self)
+
+  match typed {
+    :go(move) => {
+      there = destination(outline, @here, move) catch refusal { return refusal.reason }
+      if there != @here { @history.push(replace(edit @here, there)) }
+    }
+    :back => @here = @history.pop() else return "There is no earlier position."
+    :ask(question) => return answer(outline, @here, question)
+    :quit => return "Goodbye."
+  }
+
+  speech.describe(outline, @here)
+}
+
+// Going back takes the latest position from the history, and every move puts one there.
+spec fn is_step(before: Browser, typed: Command, after: Browser) -> Bool {
+  if typed is :back and before.history.size > 0 {
+    after.history + [after.here] == before.history
+  } else if typed is :go(_) and after.here != before.here {
+    after.history == before.history + [before.here]
+  } else {
+    after == before
+  }
+}
+
+// Nobody loses their place: back undoes whatever command moved them. It restores the history too,
+// so the move before can be undone next.
+pub proof fn back_undoes_a_move(start: Browser, typed: Command, moved: Browser, returned: Browser) {
+  require typed is not :back, is_step(start, typed, moved), moved != start
+  require is_step(moved, :back, returned)
+  claim returned == start
+}
+
+data Refusal { reason: Text }
+
+fn destination(outline: Outline, here: Part, move: Move) -> Part {
+  match move {
+    :top => outline.tree.root()
+    :inward => numbered_part(outline, here, 1)
+    :part(number) => numbered_part(outline, here, number)
+    :outward => :region(outline.tree.parent(here) else fail Refusal { reason: "This is the top." })
+    :next => neighbor(outline, here, 1) else fail Refusal { reason: "This is the last part." }
+    :previous => neighbor(outline, here, -1) else fail Refusal { reason: "This is the first part." }
+  }
+}
+
+fn numbered_part(outline: Outline, here: Part, number: Int) -> Part {
+  parts = outline.tree.parts(here)
+  if parts.is_empty() { fail Refusal { reason: "An instruction has no parts." } }
+  if not 1 <= number <= parts.size {
+    fail Refusal { reason: "No such part. This region has {parts.size.with_noun("part")}." }
+  }
+
+  parts[number - 1]
+}
+
+fn neighbor(outline: Outline, here: Part, step: Int) -> Part? {
+  (siblings, index) = outline.tree.siblings(here)
+    else fail Refusal { reason: "This is the top. Type in to enter it." }
+  siblings.get(index + step)
+}
+
+fn answer(outline: Outline, here: Part, question: Question) -> Text {
+  match question {
+    :here => speech.describe(outline, here)
+    :help => command.help
+  }
+}

@@ -1,0 +1,55 @@
+// The commands that a person can type.
+
+pub type Command = go(Move) | ask(Question) | back | quit
+pub type Move = inward | outward | next | previous | top | part(Int)
+pub type Question = here | help
+
+pub const help = "Move with in, out, next, previous, top, or a part's number. "
+  + "Back undoes a move. Here repeats the description. Quit ends."
+
+// Case and spacing don't matter. Returns none if the line isn't a command.
+pub fn parse(line: [u8]) -> Command? {
+  words = (try line.utf8()).words().list()
+  match words {
+    [] => :ask(:here)
+    [verb] => parse_word(verb.lower_ascii())
+    [verb, argument] => parse_pair(verb.lower_ascii(), argument)
+    else => none
+  }
+}
+
+fn parse_word(verb: Str) -> Command? {
+  match verb {
+    "in" | "i" => :go(:inward)
+    "out" | "o" => :go(:outward)
+    "next" | "n" => :go(:next)
+    "previous" | "p" => :go(:previous)
+    "top" | "t" => :go(:top)
+    "back" | "b" => :back
+    "here" | "h" => :ask(:here)
+    "help" | "?" => :ask(:help)
+    "quit" | "q" => :quit
+    else => :go(:part(try parse_number(verb)))
+  }
+}
+
+fn parse_pair(verb: Str, argument: Str) -> Command? {
+  match verb {
+    "part" => :go(:part(try parse_number(argument)))
+    else => none
+  }
+}
+
+// Answers put commas in large numbers, so a number may be typed that way too.
+fn parse_number(word: Str) -> Int? { word.replace(",", "").parse_digits(10) }
+
+test parse {
+  " NEXT\t"                   => Command.go(:next)
+  "b"                         => Command.back
+  ""                          => Command.ask(:here)
+  "3"                         => Command.go(:part(3))
+  "part 1,200"                => Command.go(:part(1200))
+  "part 99999999999999999999" => none
+  "next one"                  => none
+  "part 1 2"                  => none
+}

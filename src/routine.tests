@@ -82,3 +82,13 @@ test mistake_in {
   "ret -2147483648" => "none"
   "a: beq r1, 0, a" => "1 runs_off_end"
 }
+
+test "a damaged listing is refused, or has a sound flow graph" (position: u16, new_byte: u8?) {
+  var listing = copy sample.bytes
+  index = Int(position) % listing.size
+  if new_byte is some(byte) { listing[index] = byte } else { listing.truncate(index) }
+  routine = parse(listing) catch _ { return }
+  count = routine.instructions.size
+  expect routine.flow.node_count == count + 1
+    and routine.flow.targets.all(target => target <= count)
+}

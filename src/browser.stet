@@ -57,7 +57,26 @@ fn destination(outline: Outline, here: Part, move: Move) -> Part {
     :outward => :region(outline.tree.parent(here) else fail Refusal { reason: "This is the top." })
     :next => neighbor(outline, here, 1) else fail Refusal { reason: "This is the last part." }
     :previous => neighbor(outline, here, -1) else fail Refusal { reason: "This is the first part." }
+    :line(line) => outline.part_for(outline.routine.instruction_from(line)
+      else fail Refusal { reason: "That line is outside the routine." })
+    :label(name) => outline.part_for(outline.routine.labels.get(name)
+      else fail Refusal { reason: "There is no such label." })
+    :find(kind) => outline.next_of_kind(kind, here)
+      else fail Refusal { reason: "There is no {kind.noun} further on." }
+    :follow(way) => follow(outline, here, way)
   }
+}
+
+fn follow(outline: Outline, here: Part, way: Int) -> Part {
+  ways = outline.ways(here)
+  if ways.is_empty() { fail Refusal { reason: "Control goes nowhere from here." } }
+  if not 1 <= way <= ways.size {
+    fail Refusal { reason: "No such way. This has {ways.size.with_noun("way")} out." }
+  }
+
+  target = ways[way - 1]
+  if outline.routine.is_caller(target) { fail Refusal { reason: "This returns to the caller." } }
+  outline.entered(here, target)
 }
 
 fn numbered_part(outline: Outline, here: Part, number: Int) -> Part {

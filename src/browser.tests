@@ -1,4 +1,5 @@
 import ./routine
+import ./samples { outline_of }
 
 const totals: [u8] = embed "../examples/totals.asm"
 
@@ -36,4 +37,31 @@ test "back passes over questions, refusals and moves that went nowhere" {
   expect in_totals("2; in; help; previous; back") == in_totals("2")
   expect in_totals("2; top; top; back") == in_totals("2")
   expect in_totals("2; back; back") == "There is no earlier position."
+}
+
+test "jumps to a line or a label" {
+  expect in_totals("line 3") == in_totals("1; 2")
+  expect in_totals("line 1") == in_totals("1; 1")
+  expect in_totals("label done") == "Part 4 of 4. Line 14, label done: return r4."
+  expect in_totals(each("line 0", "line 15")) == "That line is outside the routine."
+  expect in_totals("label Done") == "There is no such label."
+}
+
+test "finds the next region of a kind" {
+  expect in_totals("find loop") == in_totals("2")
+  expect in_totals("find sequence") == in_totals("1")
+  expect in_totals("find choice") == in_totals("2; 2; 2")
+  expect in_totals("find choice; find choice") == in_totals("3")
+  expect in_totals("2; in; find loop") == "There is no loop further on."
+}
+
+test "follows control to the largest part that it enters" {
+  expect in_totals("line 4; follow") == in_totals("2")
+  expect in_totals("line 10; follow") == in_totals("line 11")
+  expect in_totals("line 11; follow") == in_totals("2; 2")
+  expect in_totals("line 11; follow 2") == in_totals("3")
+  expect in_totals("2; follow") == in_totals("3")
+  expect in_totals("line 11; follow 3") == "No such way. This has 2 ways out."
+  expect in_totals("follow") == "This returns to the caller."
+  expect last_answer(outline_of("a: jump a"), "follow") == "Control goes nowhere from here."
 }

@@ -1,13 +1,27 @@
 // The commands that a person can type.
+import ./outline { Kind }
 
 pub type Command = go(Move) | ask(Question) | back | quit
-pub type Move = inward | outward | next | previous | top | part(Int)
+
+pub type Move =
+  | inward
+  | outward
+  | next
+  | previous
+  | top
+  | part(Int)
+  | line(Int)
+  | label(Text)
+  | find(Kind)
+  | follow(way: Int)
+
 pub type Question = here | help
 
 pub const help = "Move with in, out, next, previous, top, or a part's number. "
+  + "Jump with line and a number, label and a name, find and a kind of region, or follow. "
   + "Back undoes a move. Here repeats the description. Quit ends."
 
-// Case and spacing don't matter. Returns none if the line isn't a command.
+// Spacing doesn't matter, and case only does in a label. Returns none if the line isn't a command.
 pub fn parse(line: [u8]) -> Command? {
   words = (try line.utf8()).words().list()
   match words {
@@ -25,6 +39,7 @@ fn parse_word(verb: Str) -> Command? {
     "next" | "n" => :go(:next)
     "previous" | "p" => :go(:previous)
     "top" | "t" => :go(:top)
+    "follow" | "f" => :go(:follow(1))
     "back" | "b" => :back
     "here" | "h" => :ask(:here)
     "help" | "?" => :ask(:help)
@@ -36,6 +51,10 @@ fn parse_word(verb: Str) -> Command? {
 fn parse_pair(verb: Str, argument: Str) -> Command? {
   match verb {
     "part" => :go(:part(try parse_number(argument)))
+    "line" => :go(:line(try parse_number(argument)))
+    "label" => :go(:label(argument))
+    "find" => :go(:find(try Kind.from_name(argument.lower_ascii())))
+    "follow" | "f" => :go(:follow(try parse_number(argument)))
     else => none
   }
 }
@@ -44,6 +63,9 @@ fn parse_pair(verb: Str, argument: Str) -> Command? {
 fn parse_number(word: Str) -> Int? { word.replace(",", "").parse_digits(10) }
 
 test parse {
+  "Label Top"                 => Command.go(:label("Top"))
+  "find Loop"                 => Command.go(:find(:loop))
+  "find knot"                 => none
   " NEXT\t"                   => Command.go(:next)
   "b"                         => Command.back
   ""                          => Command.ask(:here)

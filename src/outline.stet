@@ -32,8 +32,10 @@ pub type Outline {
   pub readonly routine: Routine,
   pub readonly tree: Tree,
   pub readonly regions: List<Region> = [],  // By the tree's numbers.
-  nodes: List<u32>,                         // By position.
-  positions: List<u32>,                     // By node.
+  nodes: List<u32>,  // By position.
+  positions: List<u32>,  // By node.
+  in_order: List<u32> = [],  // The regions in reading order, where each comes before its parts.
+  by_kind: List<List<u32>> = [],  // The same, for each kind.
 }
   claim @regions.size == @tree.extents.size
   claim every region in @regions {
@@ -68,7 +70,16 @@ pub fn Outline.new(take routine: Routine) -> Outline {
     outline.add_region(Extent { start: span.start, end: span.end }, span.shape, ranks)
   }
 
+  outline.index_regions()
   outline
+}
+
+fn Outline.index_regions(edit self) {
+  count = @regions.size
+  var in_order = List.filled_by(count, index => u32(count - 1 - index))
+  in_order.sort_by_int(number => @tree.extents[number].start)
+  @by_kind = Kind.all.map(kind => in_order.filter(number => @regions[number].kind == kind))
+  @in_order = in_order
 }
 
 // Numbers the live nodes in the order that a depth-first search finishes them. An edge leads to a
@@ -144,4 +155,40 @@ pub fn Outline.effects(self, part: Part) -> (Locations, Locations) {
   if part is :region(number) { return (@regions[number].reads, @regions[number].changes) }
   instruction = @routine.instructions[@start_of(part)]
   (instruction.reads(), instruction.changes())
+}
+
+// Returns the nodes that control can go to from a part. They may include the caller.
+pub fn Outline.ways(self, part: Part) -> [u32] {
+  :region(number) = part else return @routine.flow.successors(@start_of(part))
+  exit = @regions[number].exit else return []
+  at = @positions[exit.to]
+  @nodes[at..at + 1]
+}
+
+// Returns the largest part that control enters when it goes from a part to an instruction.
+pub fn Outline.entered(self, from: Part, instruction: u32) -> Part {
+  source = @tree.extent(from).start
+  target = @positions[instruction]
+  index = @in_order.partition_point(number => {
+    extent = @tree.extents[number]
+    extent.start < target or (extent.start == target and extent.has(source))
+  })
+
+  if @in_order.get(index) is some(number) and @tree.extents[number].start == target {
+    :region(number)
+  } else {
+    :instruction(target)
+  }
+}
+
+// Returns the first region of a kind that's inside a part or comes after it.
+pub fn Outline.next_of_kind(self, kind: Kind, from: Part) -> Part? {
+  here = @tree.extent(from)
+  numbers = @by_kind[Int(kind)]
+  index = numbers.partition_point(number => {
+    extent = @tree.extents[number]
+    extent.start < here.start or (extent.start == here.start and extent.end >= here.end)
+  })
+
+  :region(try numbers.get(index))
 }

@@ -34,6 +34,8 @@ pub table Problem     | message: Str {
 
 pub data Mistake { line: Int?, problem: Problem }
 
+pub fn Routine.is_caller(self, node: u32) -> Bool { node == @instructions.size }
+
 pub fn Routine.label_of(self, instruction: u32) -> Str? {
   at = @labeled.partition_point(labeled => labeled < instruction)
   if @labeled.get(at) == instruction { @labels.key_at(at) } else { none }

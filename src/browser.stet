@@ -69,10 +69,8 @@ fn destination(outline: Outline, here: Part, move: Move) -> Part {
 
 fn follow(outline: Outline, here: Part, way: Int) -> Part {
   ways = outline.ways(here)
-  if ways.is_empty() { fail Refusal { reason: "Control goes nowhere from here." } }
-  if not 1 <= way <= ways.size {
-    fail Refusal { reason: "No such way. This has {ways.size.with_noun("way")} out." }
-  }
+  if ways.is_empty() { fail Refusal { reason: speech.no_ways } }
+  if not 1 <= way <= ways.size { fail Refusal { reason: speech.no_such("way", ways.size) } }
 
   target = ways[way - 1]
   if outline.routine.is_caller(target) { fail Refusal { reason: "This returns to the caller." } }
@@ -81,10 +79,8 @@ fn follow(outline: Outline, here: Part, way: Int) -> Part {
 
 fn numbered_part(outline: Outline, here: Part, number: Int) -> Part {
   parts = outline.tree.parts(here)
-  if parts.is_empty() { fail Refusal { reason: "An instruction has no parts." } }
-  if not 1 <= number <= parts.size {
-    fail Refusal { reason: "No such part. This region has {parts.size.with_noun("part")}." }
-  }
+  if parts.is_empty() { fail Refusal { reason: speech.no_parts } }
+  if not 1 <= number <= parts.size { fail Refusal { reason: speech.no_such("part", parts.size) } }
 
   parts[number - 1]
 }
@@ -98,6 +94,12 @@ fn neighbor(outline: Outline, here: Part, step: Int) -> Part? {
 fn answer(outline: Outline, here: Part, question: Question) -> Text {
   match question {
     :here => speech.describe(outline, here)
+    :surroundings => speech.surroundings(outline, here)
+    :parts(first) => speech.parts(outline, here, first)
+    :ways(first) => speech.ways(outline, here, first)
+    :reads => "Reads {speech.locations(outline.effects(here).0)}."
+    :changes => "Changes {speech.locations(outline.effects(here).1)}."
+    :summary => speech.summary(outline)
     :help => command.help
   }
 }

@@ -30,7 +30,7 @@ test "says why it can't move" {
   expect in_totals("in; previous") == "This is the first part."
   expect in_totals("4; next") == "This is the last part."
   expect in_totals("4; in") == "An instruction has no parts."
-  expect in_totals(each("0", "5")) == "No such part. This region has 4 parts."
+  expect in_totals(each("0", "5")) == "No such part. This has 4 parts."
 }
 
 test "back passes over questions, refusals and moves that went nowhere" {
@@ -61,7 +61,36 @@ test "follows control to the largest part that it enters" {
   expect in_totals("line 11; follow") == in_totals("2; 2")
   expect in_totals("line 11; follow 2") == in_totals("3")
   expect in_totals("2; follow") == in_totals("3")
-  expect in_totals("line 11; follow 3") == "No such way. This has 2 ways out."
+  expect in_totals("line 11; follow 3") == "No such way. This has 2 ways."
   expect in_totals("follow") == "This returns to the caller."
   expect last_answer(outline_of("a: jump a"), "follow") == "Control goes nowhere from here."
+}
+
+test "answers questions" {
+  expect in_totals("summary") == "The routine has 13 instructions, 1 loop, 2 choices and 0 tangles."
+  expect last_answer(outline_of("ret / ret"), "summary").ends_with(". 1 instruction can never run.")
+  expect in_totals("where") == "This is the top."
+  expect in_totals("2; where") == "1 level down. This is in the sequence at line 2."
+  expect in_totals("line 9; where")
+    == "4 levels down. This is in the choice at line 6. "
+      + "That is in the sequence at line 5. That is in the loop at line 11."
+  expect in_totals("2; parts") == "Part 1: line 11. Part 2: sequence at line 5."
+  expect in_totals("4; parts") == "An instruction has no parts."
+  expect in_totals("line 11; ways")
+    == "Way 1: if true, sequence at line 5. Way 2: otherwise, choice at line 12."
+  expect in_totals("2; ways") == "Way 1: choice at line 12."
+  expect in_totals("ways") == "Way 1: return to the caller."
+  expect in_totals("line 5; reads") == "Reads r0 and memory."
+  expect last_answer(outline_of("in r9 / call f / ret"), "changes")
+    == "Changes r0, r1, r2, r3, r9, memory and output."
+}
+
+test "reads a long list a page at a time" {
+  outline = outline_of("switch r1 a b a b a b a / a: ret / b: ret")
+  expect last_answer(outline, "in; ways")
+    .ends_with("Way 5: if r1 is 4, line 2. For more, type ways 6.")
+  expect last_answer(outline, "in; ways 6")
+    == "Way 6: if r1 is 5, line 3. Way 7: otherwise, line 2."
+  expect last_answer(outline, "in; ways {each(0, 8, Int.max_value())}")
+    == "No such way. This has 7 ways."
 }

@@ -15,11 +15,19 @@ pub type Move =
   | find(Kind)
   | follow(way: Int)
 
-pub type Question = here | help
+pub type Question =
+  | here
+  | surroundings
+  | parts(first: Int)
+  | ways(first: Int)
+  | reads
+  | changes
+  | summary
+  | help
 
 pub const help = "Move with in, out, next, previous, top, or a part's number. "
   + "Jump with line and a number, label and a name, find and a kind of region, or follow. "
-  + "Back undoes a move. Here repeats the description. Quit ends."
+  + "Back undoes a move. Ask with here, where, parts, ways, reads, changes or summary. Quit ends."
 
 // Spacing doesn't matter, and case only does in a label. Returns none if the line isn't a command.
 pub fn parse(line: [u8]) -> Command? {
@@ -42,6 +50,12 @@ fn parse_word(verb: Str) -> Command? {
     "follow" | "f" => :go(:follow(1))
     "back" | "b" => :back
     "here" | "h" => :ask(:here)
+    "where" | "w" => :ask(:surroundings)
+    "parts" => :ask(:parts(1))
+    "ways" => :ask(:ways(1))
+    "reads" | "r" => :ask(:reads)
+    "changes" | "c" => :ask(:changes)
+    "summary" | "s" => :ask(:summary)
     "help" | "?" => :ask(:help)
     "quit" | "q" => :quit
     else => :go(:part(try parse_number(verb)))
@@ -51,6 +65,8 @@ fn parse_word(verb: Str) -> Command? {
 fn parse_pair(verb: Str, argument: Str) -> Command? {
   match verb {
     "part" => :go(:part(try parse_number(argument)))
+    "parts" => :ask(:parts(try parse_number(argument)))
+    "ways" => :ask(:ways(try parse_number(argument)))
     "line" => :go(:line(try parse_number(argument)))
     "label" => :go(:label(argument))
     "find" => :go(:find(try Kind.from_name(argument.lower_ascii())))

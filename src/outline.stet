@@ -6,13 +6,13 @@ import ./routine { Routine }
 import ./spans { Shape }
 import ./tree { Extent, Part, Tree }
 
-pub table Kind | noun: Str          | plural: Str {
-  sequence     | "sequence"         | "sequences"
-  choice       | "choice"           | "choices"
-  loop         | "loop"             | "loops"
-  tangle       | "tangle"           | "tangles"
-  unreachable  | "unreachable code" | "unreachable code"
-  routine      | "routine"          | "routines"  // Holds the live code and the unreachable code, if there's any.
+pub table Kind | noun: Str {
+  sequence     | "sequence"
+  choice       | "choice"
+  loop         | "loop"
+  tangle       | "tangle"
+  unreachable  | "unreachable code"
+  routine      | "routine"  // Holds the live code and the unreachable code, if there's any.
 }
 
 // Joins two nodes of the routine's flow graph.
@@ -36,6 +36,7 @@ pub type Outline {
   positions: List<u32>,  // By node.
   in_order: List<u32> = [],  // The regions in reading order, where each comes before its parts.
   by_kind: List<List<u32>> = [],  // The same, for each kind.
+  depths: List<u32> = [],  // How many regions are around each region.
 }
   claim @regions.size == @tree.extents.size
   claim every region in @regions {
@@ -79,6 +80,8 @@ fn Outline.index_regions(edit self) {
   var in_order = List.filled_by(count, index => u32(count - 1 - index))
   in_order.sort_by_int(number => @tree.extents[number].start)
   @by_kind = Kind.all.map(kind => in_order.filter(number => @regions[number].kind == kind))
+  @depths = List.filled(count, 0)
+  for number in in_order { @depths[number] = u32(@depth(:region(number))) }
   @in_order = in_order
 }
 
@@ -191,4 +194,12 @@ pub fn Outline.next_of_kind(self, kind: Kind, from: Part) -> Part? {
   })
 
   :region(try numbers.get(index))
+}
+
+pub fn Outline.count_of(self, kind: Kind) -> Int { @by_kind[Int(kind)].size }
+
+// Returns how many regions are around a part.
+pub fn Outline.depth(self, part: Part) -> Int {
+  parent = @tree.parent(part) else return 0
+  @depths[parent] + 1
 }

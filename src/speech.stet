@@ -1,6 +1,6 @@
 // Puts the outline into short sentences, with no symbols that a screen reader might skip.
 import ./machine { Instruction, Locations, Value }
-import ./outline { Outline, Region }
+import ./outline { Kind, Outline, Region }
 import ./routine { Routine }
 import ./tree { Part }
 
@@ -9,6 +9,18 @@ const brief_register_count = 4
 
 // Compilers make very long names, and a listener needs only the beginning.
 const spoken_name_size = 40
+
+// A longer list is read out a page at a time.
+const page_size = 5
+
+const spoken_parent_count = 3
+
+pub const no_parts = "An instruction has no parts."
+pub const no_ways = "Control goes nowhere from here."
+
+pub fn no_such(noun: Str, count: Int) -> Text {
+  "No such {noun}. This has {count.with_noun(noun)}."
+}
 
 // Says where a part stands in its region, and what it is.
 pub fn describe(outline: Outline, part: Part) -> Text {
@@ -81,6 +93,80 @@ fn action(routine: Routine, instruction: u32) -> Text {
     :ret(some(returned)) => "return {value(returned)}"
     :ret(none) => "return"
   }
+}
+
+// Names the nearest regions around a part.
+pub fn surroundings(outline: Outline, part: Part) -> Text {
+  depth = outline.depth(part)
+  if depth == 0 { return "This is the top." }
+  var text = "{depth.with_noun("level")} down.", inner = part
+  for level in 0..spoken_parent_count {
+    inner = :region(outline.tree.parent(inner) else break)
+    text.add(" {if level == 0 { "This" } else { "That" }} is in the {title(outline, inner)}.")
+  }
+
+  text
+}
+
+pub fn parts(outline: Outline, part: Part, first: Int) -> Text {
+  inner = outline.tree.parts(part)
+  if inner.is_empty() { return no_parts }
+  page("part", inner.size, first, index => title(outline, inner[index]))
+}
+
+// Says where control can go from a part.
+pub fn ways(outline: Outline, part: Part, first: Int) -> Text {
+  targets = outline.ways(part)
+  if targets.is_empty() { return no_ways }
+  instruction = outline.routine.instructions[outline.start_of(part)]
+  page("way", targets.size, first, index => {
+    target = targets[index]
+    condition = way_condition(instruction, index, targets.size)
+    if outline.routine.is_caller(target) { return "return to the caller" }
+    condition + title(outline, outline.entered(part, target))
+  })
+}
+
+fn way_condition(instruction: Instruction, index: Int, way_count: Int) -> Text {
+  if way_count == 1 { return "" }
+  if index == way_count - 1 { return "otherwise, " }
+  if instruction is :switch(selector) {
+    "if r{selector} is {index.with_commas()}, "
+  } else {
+    "if true, "
+  }
+}
+
+// Reads out a few of a list's items, from the one numbered `first`, and says how to hear the next.
+fn page(noun: Str, count: Int, first: Int, item: fn(Int) -> Text) -> Text {
+  if not 1 <= first <= count { return no_such(noun, count) }
+  next = min(first + page_size, count + 1)
+  var sentences = List<Text>()
+  for number in first..next {
+    sentences.push("{capitalized(noun)} {number.with_commas()}: {item(number - 1)}.")
+  }
+
+  if next <= count {
+    sentences.push("For more, type {noun}s {next.with_commas()}.")
+  }
+
+  sentences.join(" ")
+}
+
+pub fn summary(outline: Outline) -> Text {
+  var counts: List<Text> = [outline.routine.instructions.size.with_noun("instruction")]
+  for kind in [Kind.loop, :choice, :tangle] {
+    counts.push(outline.count_of(kind).with_noun(kind.noun))
+  }
+
+  text = "The routine has {spoken_list(counts)}."
+  dead = outline.next_of_kind(:unreachable, outline.tree.root()) else return text
+  "{text} {outline.tree.extent(dead).size().with_noun("instruction")} can never run."
+}
+
+fn title(outline: Outline, part: Part) -> Text {
+  line = line_of(outline.routine, outline.start_of(part))
+  if part is :region(number) { "{outline.regions[number].kind.noun} at {line}" } else { line }
 }
 
 // Lists the locations, but only counts the registers if there are more than `max_named`.

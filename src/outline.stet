@@ -22,10 +22,11 @@ pub data Region {
   kind: Kind = :sequence,
   reads: Locations = nowhere,
   changes: Locations = nowhere,
-  test_count: u32 = 0,      // The branches and switches that are its own parts.
-  exit: Edge? = none,       // One of the edges that leave it, which all go to the same place.
-  to_start: Edge? = none,   // An edge from one of its parts back to its start.
-  to_middle: Edge? = none,  // An edge that closes a circle of its parts, and avoids its start.
+  test_count: u32 = 0,       // The branches and switches that are its own parts.
+  exit_path_count: u32 = 0,  // The parts that are on a loop's way out.
+  exit: Edge? = none,        // One of the edges that leave it, which all go to the same place.
+  to_start: Edge? = none,    // An edge from one of its parts back to its start.
+  to_middle: Edge? = none,   // An edge that closes a circle of its parts, and avoids its start.
 }
 
 pub type Outline {
@@ -37,6 +38,7 @@ pub type Outline {
   in_order: List<u32> = [],  // The regions in reading order, where each comes before its parts.
   by_kind: List<List<u32>> = [],  // The same, for each kind.
   depths: List<u32> = [],  // How many regions are around each region.
+  is_exit_path: List<Bool> = [],  // By a part's first position. See `is_on_way_out`.
 }
   claim @regions.size == @tree.extents.size
   claim every region in @regions {
@@ -71,8 +73,33 @@ pub fn Outline.new(take routine: Routine) -> Outline {
     outline.add_region(Extent { start: span.start, end: span.end }, span.shape, ranks)
   }
 
+  outline.mark_exit_paths(ranks)
   outline.index_regions()
   outline
+}
+
+fn Outline.mark_exit_paths(edit self, ranks: [u32]) {
+  var is_exit_path = List.filled(@nodes.size, false), later_parts = List<Part>()
+  for number in 0..u32(@regions.size) {
+    if @regions[number].kind is not :loop { continue }
+    extent = @tree.extents[number]
+
+    // In this order, a part comes after all those that it leads to, apart from the loop's first.
+    later_parts.clear()
+    later_parts.extend(@tree.parts(:region(number))[1..])
+    later_parts.sort_by_int(part => ranks[@start_of(part)])
+    var count: u32 = 0
+    for part in later_parts {
+      if @ways(part).all(to => not extent.has(@positions[to]) or is_exit_path[@positions[to]]) {
+        is_exit_path[@tree.extent(part).start] = true
+        count += 1
+      }
+    }
+
+    @regions[number].exit_path_count = count
+  }
+
+  @is_exit_path = is_exit_path
 }
 
 fn Outline.index_regions(edit self) {
@@ -202,4 +229,12 @@ pub fn Outline.count_of(self, kind: Kind) -> Int { @by_kind[Int(kind)].size }
 pub fn Outline.depth(self, part: Part) -> Int {
   parent = @tree.parent(part) else return 0
   @depths[parent] + 1
+}
+
+// A loop with several exits takes in the code from each of them to where they meet. Returns whether
+// a part is such code, from which control can't get back to the loop's start.
+pub fn Outline.is_on_way_out(self, part: Part) -> Bool {
+  parent = @tree.parent(part) else return false
+  start = @tree.extent(part).start
+  start > @tree.extents[parent].start and @is_exit_path[start]
 }

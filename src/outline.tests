@@ -49,6 +49,12 @@ fn check_kind(outline: Outline, flow: [List<Int>], number: u32) {
   }
 
   expect outline.regions[number].kind == expected
+  for at, part in parts {
+    expect outline.is_on_way_out(part)
+      == (expected is :loop and not has(model.reached(between, at), 0))
+  }
+
+  expect outline.regions[number].exit_path_count == parts.count(part => outline.is_on_way_out(part))
 }
 
 fn check_effects(outline: Outline, part: Part) {

@@ -25,7 +25,8 @@ pub fn no_such(noun: Str, count: Int) -> Text {
 // Says where a part stands in its region, and what it is.
 pub fn describe(outline: Outline, part: Part) -> Text {
   place = if outline.tree.siblings(part) is some((siblings, index)) {
-    "Part {(index + 1).with_commas()} of {siblings.size.with_commas()}."
+    role = if outline.is_on_way_out(part) { ", on the way out of the loop" } else { "" }
+    "Part {(index + 1).with_commas()} of {siblings.size.with_commas()}{role}."
   } else {
     "Top."
   }
@@ -63,7 +64,9 @@ fn control_note(routine: Routine, region: Region, start: u32) -> Text? {
     }
     :loop => {
       edge = region.to_start else panic("a loop has an edge to its start")
-      "It goes back to its start from {line_of(routine, edge.from)}."
+      note = "It goes back to its start from {line_of(routine, edge.from)}."
+      if region.exit_path_count == 0 { return note }
+      "{note} It runs {Int(region.exit_path_count).with_commas()} of its parts only on the way out."
     }
     :tangle => {
       edge = region.to_middle else panic("a tangle has an edge to its middle")

@@ -52,3 +52,11 @@ test "says which part it is" {
     "Part 2 of 2. Unreachable code at line 2, with 2 instructions. Reads r1. Changes output.",
   ]
 }
+
+test "says which of a loop's parts it doesn't repeat" {
+  search = "a: beq r1 0 found / bne r2 0 a / ret 0 / found: ret 1"
+  expect top(search).contains("from line 2. It runs 2 of its parts only on the way out. Reads")
+  outline = outline_of(search)
+  expect describe(outline, outline.part_for(2))
+    == "Part 3 of 4, on the way out of the loop. Line 3: return 0."
+}

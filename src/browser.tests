@@ -1,5 +1,6 @@
+import random
 import ./routine
-import ./samples { outline_of }
+import ./samples { outline_of, random_flow, to_listing }
 
 const totals: [u8] = embed "../examples/totals.asm"
 
@@ -93,4 +94,35 @@ test "reads a long list a page at a time" {
     == "Way 6: if r1 is 5, line 3. Way 7: otherwise, line 2."
   expect last_answer(outline, "in; ways {each(0, 8, Int.max_value())}")
     == "No such way. This has 7 ways."
+}
+
+const verbs: List<Text> = [
+  "in", "in", "out", "next", "next", "previous", "top", "back", "back", "here", "where", "reads",
+  "changes", "summary", "help", "find loop", "find choice", "find tangle", "find unreachable",
+  "follow", "part #", "line #", "label L#", "follow #", "parts", "parts #", "ways", "ways #",
+]
+
+fn check_speakable(said: Str) {
+  expect said.chars.all(c => c is 'a'..='z' | 'A'..='Z' | '0'..='9' | ' ' | ',' | '.' | ':' | '\'')
+  expect said[0] != ' ' and not said.contains("  ") and said.ends_with(".")
+  expect said.words().count() <= 70
+  for sentence in said.split('.') { expect sentence.words().count() <= 20 }
+}
+
+test "in any session, answers are short plain lines, and back retraces every move" (seed: u64) {
+  outline = outline_of(to_listing(random_flow(seed)))
+  var browser = Browser(outline), rng = random.new(seed)
+  var visited: List<(Part, Text)> = [(browser.here, browser.obey(outline, :ask(:here)))]
+  for _ in 0..200 {
+    line = verbs[rng.below(verbs.size)].replace("#", "{rng.below(rng.between(1, 26))}")
+    said = browser.obey(outline, command.parse(line) else panic("it isn't a command"))
+    check_speakable(said)
+    if line == "back" and visited.size > 1 {
+      _ = visited.pop()
+      expect visited.last() == (browser.here, said)
+    } else if browser.here != visited[visited.size - 1].0 {
+      expect line != "back"
+      visited.push((browser.here, said))
+    }
+  }
 }

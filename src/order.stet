@@ -58,7 +58,7 @@ pub fn reading_order(routine_flow: Graph) -> Order {
 // loop. The search for regions relies on every instruction having a path to the caller.
 fn live_flow(flow: Graph) -> Graph {
   caller = flow.node_count - 1
-  is_live = flow.reached([0])
+  is_live = flow.reached([0])  // allow(slow-guard): it checks just one node.
   components = flow.strongly_connected_components()
   var has_exit = List.filled(components.count, false)
   var first_entry = List.filled(components.count, u32(caller))

@@ -116,6 +116,8 @@ fn Outline.index_regions(edit self) {
 // lower rank unless it closes a circle.
 fn finishing_ranks(flow: Graph) -> List<u32> {
   var ranks = List.filled(flow.node_count, u32(0))
+
+  // allow(slow-guard): it checks just one node.
   for rank, node in flow.postorder([0]) { ranks[node] = u32(rank) }
   ranks
 }

@@ -7,12 +7,16 @@ import system
 import ./browser { Browser }
 import ./command
 import ./outline { Outline }
-import ./routine { Mistake }
+import ./routine { Mistake, Routine }
 
 // Explores a routine as a spoken outline of nested regions. Once it starts, type help.
 data Options { file: cli.File }
 
 Options is cli.Cli { file as "FILE" }
+
+fn read_routine(path: Path) -> Routine {
+  routine.parse(io.reader(path).read_all(routine.max_listing_bytes))
+}
 
 fn converse(outline: Outline) {
   var browser = Browser(outline), input = io.stdin()
@@ -35,7 +39,7 @@ fn report_mistake(mistake: Mistake) -> u8 {
 
 fn main() -> u8 {
   options = cli.read<Options>("outline") catch e { return cli.report(e) }
-  parsed = routine.parse(io.reader(options.file.path()).read_all()) catch failure {
+  parsed = read_routine(options.file.path()) catch failure {
     return match failure {
       Mistake(mistake) => report_mistake(mistake)
       io.Error(e) => io.report(2, "outline: {e}")

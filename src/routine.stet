@@ -18,7 +18,6 @@ pub type Routine {
 }
 
 pub table Problem     | message: Str {
-  too_large           | "The listing is over 2 gigabytes."
   empty               | "The routine has no instructions."
   bad_name            | "A name has only letters, digits, dots and underscores, and no digit first."
   repeated_label      | "This label is already defined."
@@ -48,7 +47,7 @@ pub fn Routine.instruction_from(self, line: Int) -> u32? {
 }
 
 pub fn parse(listing: [u8]) -> Routine {
-  if listing.size > max_listing_bytes { fail Mistake { line: none, problem: :too_large } }
+  require listing.size <= max_listing_bytes
 
   // Labels are collected first, since a jump may name a later one.
   var routine = Routine {}, count = 0, unfollowed_label: Int? = none

@@ -25,8 +25,7 @@ pub fn no_such(noun: Str, count: Int) -> Text {
 // Says where a part stands in its region, and what it is.
 pub fn describe(outline: Outline, part: Part) -> Text {
   place = if outline.tree.siblings(part) is some((siblings, index)) {
-    role = if outline.is_on_way_out(part) { ", on the way out of the loop" } else { "" }
-    "Part {(index + 1).with_commas()} of {siblings.size.with_commas()}{role}."
+    "Part {(index + 1).with_commas()} of {siblings.size.with_commas()}{role(outline, part)}."
   } else {
     "Top."
   }
@@ -47,6 +46,14 @@ pub fn describe(outline: Outline, part: Part) -> Text {
   if region.exit is none and region.kind is not :unreachable { text.add("It never ends. ") }
   text.add("Reads {locations(region.reads, brief_register_count)}. ")
   text + "Changes {locations(region.changes, brief_register_count)}."
+}
+
+// Warns of a part that runs less often than a listener would assume.
+fn role(outline: Outline, part: Part) -> Str {
+  if outline.is_on_way_out(part) { return ", on the way out of the loop" }
+  is_dead =
+    outline.tree.parent(part) is some(parent) and outline.regions[parent].kind is :unreachable
+  if is_dead { ", in unreachable code" } else { "" }
 }
 
 // Says what makes a region the kind that it is.

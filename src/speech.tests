@@ -60,3 +60,9 @@ test "says which of a loop's parts it doesn't repeat" {
   expect describe(outline, outline.part_for(2))
     == "Part 3 of 4, on the way out of the loop. Line 3: return 0."
 }
+
+test "says that an instruction can't run, for someone who jumps straight to it" {
+  outline = outline_of("ret / nop / ret")
+  expect describe(outline, outline.part_for(1))
+    == "Part 1 of 2, in unreachable code. Line 2: do nothing."
+}

@@ -4,6 +4,7 @@
 - **Does "can really return" take values into account?** We assume not, since that can't be decided in general. Every test may go either way, even `bne r1, r1, top`. Code that no path reaches is never a loop.
 - **What is code that can never run?** It has no way in, so none of the spec's four kinds is true of it. We put all of it in one region that's called "unreachable code". The top of the outline is then just called a "routine", with the live code and the unreachable code as its two parts. Its jumps don't count as ways into other regions.
 - **What is the way out of a loop that never ends?** It has none, and the browser says so. The regions around it are drawn as if the routine could return from the loop's start.
+- **Is a loop with a second exit a region of its own?** Not if the exits go to different places, as with an early return. Its region then runs on to where they meet. If a test before the loop can also skip into that code, the whole is called a tangle, though the source was structured.
 
 ## Rules that must always hold
 1. Every instruction belongs to exactly one innermost region, and regions never partly overlap.
@@ -13,3 +14,15 @@
 5. Going back always restores the previous position.
 6. No answer depends on visual layout: each is one line of short, plain sentences.
 7. Answers come at once, however large or deeply nested the routine is.
+
+## Other rules
+- A question, a refused move, or a move to where you already are, adds nothing for `back` to undo. The history has no limit.
+- `next`, `previous` and `find` don't wrap around.
+- A lone instruction that doesn't loop is a part of the region around it, and not a region.
+- A branch whose two ways lead to the same instruction isn't a choice.
+- A region's first part is its start, and a sequence's parts come in the order that they run. Other alternatives come in the listing's order, except that the one which leaves the most regions is last.
+- `line` on a blank line, a comment or a lone label goes to the next instruction.
+- A description names up to four registers, and counts them if there are more. `reads` and `changes` name them all.
+- Only the first 40 characters of a name are spoken, and only an instruction's first label.
+- Typed numbers may have commas. Commands ignore case, but labels and listings don't.
+- Of a listing's mistakes, only one is reported, and those in label definitions come first.

@@ -85,6 +85,7 @@ fn Outline.mark_exit_paths(edit self, ranks: [u32]) {
     extent = @tree.extents[number]
 
     // In this order, a part comes after all those that it leads to, apart from the loop's first.
+    // That one is still unmarked, since only a loop around this one could mark it.
     later_parts.clear()
     later_parts.extend(@tree.parts(:region(number))[1..])
     later_parts.sort_by_int(part => ranks[@start_of(part)])

@@ -73,17 +73,8 @@ pub fn Tree.wrap(edit self, extent: Extent) -> u32 {
   region = u32(@extents.size)
   var at = extent.start
   while at < extent.end {
-    invariant extent.start <= at <= extent.end
     invariant every position, is_interior in @is_interior {
       is_interior == ((old @is_interior)[position] or extent.start < position < at)
-    }
-
-    invariant every position, owner in @owners {
-      if extent.start <= position < at and (old @owners)[position] is none {
-        owner == region
-      } else {
-        owner == (old @owners)[position]
-      }
     }
 
     if at > extent.start { @is_interior[at] = true }

@@ -1,24 +1,30 @@
 // A slow model of a routine's regions, which tries every way in and out. It takes the flow graphs
 // of samples.tests, and shares no code with the program.
+import bitset { BitSet }
 
-// A set of nodes, with a bit for each.
-pub type Nodes = u64
+pub type Nodes = BitSet
 
-pub fn only(node: Int) -> Nodes { u64(1) << node }
+pub fn only(node: Int) -> Nodes { Nodes.of([node]) }
 
-pub fn has(nodes: Nodes, node: Int) -> Bool { (nodes & only(node)) != 0 }
+pub fn all_below(count: Int) -> Nodes { Nodes().complement(count) }
 
-pub fn is_within(inner: Nodes, outer: Nodes) -> Bool { (inner & outer) == inner }
+pub fn both(take nodes: Nodes, others: Nodes) -> Nodes {
+  nodes.retain_all(others)
+  nodes
+}
+
+pub fn without(take nodes: Nodes, others: Nodes) -> Nodes {
+  nodes.remove_all(others)
+  nodes
+}
 
 // Returns `start`, and all that control can reach from it without entering `avoided`.
-pub fn reached(flow: [List<Int>], start: Int, avoided: Nodes = 0) -> Nodes {
+pub fn reached(flow: [List<Int>], start: Int, avoided: Nodes = Nodes()) -> Nodes {
   var found = only(start), pending: List<Int> = [start]
   while pending.pop() is some(node) {
     if node == flow.size { continue }
     for target in flow[node] {
-      if has(found | avoided, target) { continue }
-      found |= only(target)
-      pending.push(target)
+      if not avoided.has(target) and found.add(target) { pending.push(target) }
     }
   }
 
@@ -27,10 +33,10 @@ pub fn reached(flow: [List<Int>], start: Int, avoided: Nodes = 0) -> Nodes {
 
 // Returns the targets of these instructions' edges.
 pub fn targets_of(flow: [List<Int>], nodes: Nodes) -> Nodes {
-  var found: Nodes = 0
-  for node, targets in flow {
-    if not has(nodes, node) { continue }
-    for target in targets { found |= only(target) }
+  var found = Nodes()
+  for node in nodes.iter() {
+    if node == flow.size { continue }
+    for target in flow[node] { found.add(target) }
   }
 
   found
@@ -38,52 +44,54 @@ pub fn targets_of(flow: [List<Int>], nodes: Nodes) -> Nodes {
 
 // Returns those of `nodes` that control can enter from outside, counting the routine's start.
 pub fn entries(flow: [List<Int>], live: Nodes, nodes: Nodes) -> Nodes {
-  (targets_of(flow, live & ~nodes) | only(0)) & nodes
+  var entered = targets_of(flow, without(live, nodes))
+  entered.add(0)
+  both(entered, nodes)
 }
 
 // Lets each endless loop return from its first entry, as NOTES.md says.
 fn with_endless_loops_ended(flow: [List<Int>], live: Nodes) -> List<List<Int>> {
   onward = List.filled_by(flow.size + 1, node => reached(flow, node))
   List.filled_by(flow.size, node => {
-    var is_endless = true
-    for other, nodes in onward {
-      if has(onward[node], other) and not has(nodes, node) { is_endless = false }
+    is_endless = onward[node].iter().all(other => onward[other].has(node))
+    if is_endless and entries(flow, live, onward[node]).first_from(0) == node {
+      flow[node] + [flow.size]
+    } else {
+      copy flow[node]
     }
-
-    is_first = entries(flow, live, onward[node]).trailing_zeros() == node
-    if is_endless and is_first { flow[node] + [flow.size] } else { copy flow[node] }
   })
 }
 
 // Returns every region's instructions, sorted.
-pub fn regions(routine_flow: [List<Int>]) -> List<Nodes> {
+pub fn regions(routine_flow: [List<Int>]) -> List<List<Size>> {
   size = routine_flow.size
-  whole = only(size) - 1
-  live = reached(routine_flow, 0) & whole
+  whole = all_below(size)
+  live = both(reached(routine_flow, 0), whole)
   flow = with_endless_loops_ended(routine_flow, live)
-  var hammocks = List<Nodes>(), plain: Nodes = 0
-  for start in 0..size {
-    if not has(live, start) { continue }
-    if flow[start].all(target => target == flow[start][0]) { plain |= only(start) }
+  var hammocks = List<Nodes>(), plain = Nodes()
+  for start in live.iter() {
+    if flow[start].all(target => target == flow[start][0]) { plain.add(start) }
     for exit in 0..=size {
       nodes = reached(flow, start, only(exit))
-      if not has(nodes, size) and entries(flow, live, nodes) == only(start) { hammocks.push(nodes) }
+      if not nodes.has(size) and entries(flow, live, nodes).list() == [start] {
+        hammocks.push(nodes)
+      }
     }
   }
 
-  var found: List<Nodes> = [whole]
-  if live != whole { found.push(whole & ~live) }
-  runs = hammocks.filter(nodes => is_within(nodes, plain))
+  var found: List<List<Size>> = [whole.list()]
+  if not live.has_all(whole) { found.push(without(whole, live).list()) }
+  runs = hammocks.filter(nodes => plain.has_all(nodes))
   for nodes in hammocks {
-    is_region = if runs.has(nodes) {
-      nodes.count_ones() > 1 and runs.count(run => is_within(nodes, run)) == 1
+    is_region = if plain.has_all(nodes) {
+      nodes.count() > 1 and runs.count(run => run.has_all(nodes)) == 1
     } else {
       hammocks.all(
-        other => (nodes & other) == 0 or is_within(nodes, other) or is_within(other, nodes)
+        other => not nodes.has_any(other) or other.has_all(nodes) or nodes.has_all(other)
       )
     }
 
-    if is_region { found.push_unique(nodes) }
+    if is_region { found.push_unique(nodes.list()) }
   }
 
   found.sorted()

@@ -1,16 +1,16 @@
-import ./model { Nodes, has, only }
+import ./model { Nodes, both, only, without }
 import ./samples { each_flow, random_flow, to_listing }
 
 fn Outline.members(self, part: Part) -> Nodes {
   if part is :instruction(_) { return only(@start_of(part)) }
-  var nodes: Nodes = 0
+  var nodes = Nodes()
   for inner in @tree.parts(part) {
     inner_nodes = @members(inner)
-    expect (nodes & inner_nodes) == 0
-    nodes |= inner_nodes
+    expect not nodes.has_any(inner_nodes)
+    nodes.add_all(inner_nodes)
   }
 
-  expect nodes.count_ones() == @tree.extent(part).size()
+  expect nodes.count() == @tree.extent(part).size()
   nodes
 }
 
@@ -20,13 +20,13 @@ fn flow_between(outline: Outline, flow: [List<Int>], parts: [Part]) -> List<List
   List.filled_by(parts.size, from => {
     targets = model.targets_of(flow, members[from])
     List.filled_by(parts.size, to => to).filter(to => {
-      (targets & members[to]) != 0 and (to != from or parts[from] is :instruction(_))
+      targets.has_any(members[to]) and (to != from or parts[from] is :instruction(_))
     })
   })
 }
 
-fn can_return(flow: [List<Int>], start: Int, avoided: Nodes = 0) -> Bool {
-  has(model.targets_of(flow, model.reached(flow, start, avoided)), start)
+fn can_return(flow: [List<Int>], start: Int, avoided: Nodes = Nodes()) -> Bool {
+  model.targets_of(flow, model.reached(flow, start, avoided)).has(start)
 }
 
 fn check_kind(outline: Outline, flow: [List<Int>], number: u32) {
@@ -35,7 +35,7 @@ fn check_kind(outline: Outline, flow: [List<Int>], number: u32) {
   later = List.filled_by(parts.size - 1, at => at + 1)
   is_in_line = later.all(at => {
     before = outline.members(parts[at - 1])
-    (model.targets_of(flow, before) & ~before & ~outline.members(parts[at])) == 0
+    outline.members(parts[at]).has_all(without(model.targets_of(flow, before), before))
   })
 
   expected: Kind = if later.any(at => can_return(between, at, only(0))) {
@@ -51,7 +51,7 @@ fn check_kind(outline: Outline, flow: [List<Int>], number: u32) {
   expect outline.regions[number].kind == expected
   for at, part in parts {
     expect outline.is_on_way_out(part)
-      == (expected is :loop and not has(model.reached(between, at), 0))
+      == (expected is :loop and not model.reached(between, at).has(0))
   }
 
   expect outline.regions[number].exit_path_count == parts.count(part => outline.is_on_way_out(part))
@@ -61,7 +61,7 @@ fn check_effects(outline: Outline, part: Part) {
   nodes = outline.members(part)
   var reads = nowhere, changes = nowhere
   for node, instruction in outline.routine.instructions {
-    if not has(nodes, node) { continue }
+    if not nodes.has(node) { continue }
     reads = reads.union(instruction.reads())
     changes = changes.union(instruction.changes())
   }
@@ -72,21 +72,25 @@ fn check_effects(outline: Outline, part: Part) {
 fn check_rules(sample: [List<Int>]) {
   outline = Outline(routine.parse(to_listing(sample)))
   flow = outline.routine.flow.to_lists()[..sample.size + 1]
+  whole = model.all_below(flow.size)
   live = model.reached(flow, 0)
-  expect outline.members(outline.tree.root()) == only(flow.size) - 1
+  expect outline.members(outline.tree.root()).list() == whole.list()
   for number, region in outline.regions {
     part = Part.region(u32(number))
     nodes = outline.members(part)
     check_effects(outline, part)
-    expect (region.kind is :unreachable) == ((nodes & live) == 0)
+    expect (region.kind is :unreachable) == not nodes.has_any(live)
     if region.kind is :unreachable { continue }
 
     start = outline.start_of(part)
-    expect model.entries(flow, live, nodes) == only(start)
-    exits = model.targets_of(flow, nodes & live) & ~nodes
-    expect exits == if region.exit is some(edge) { only(edge.to) } else { 0 }
-    if region.kind is :loop { expect has(live, start) and can_return(flow, start, ~nodes) }
-    expect (region.kind is :routine) == not model.is_within(nodes, live)
+    expect model.entries(flow, live, nodes).list() == [start]
+    exits = without(model.targets_of(flow, both(nodes, live)), nodes)
+    expect exits.list() == if region.exit is some(edge) { only(edge.to).list() } else { [] }
+    if region.kind is :loop {
+      expect live.has(start) and can_return(flow, start, without(whole, nodes))
+    }
+
+    expect (region.kind is :routine) == not live.has_all(nodes)
     if region.kind is not :routine { check_kind(outline, flow, u32(number)) }
   }
 }

@@ -2,15 +2,10 @@ import ./model
 import ./order { reading_order }
 import ./samples { each_flow, random_flow, to_graph }
 
-fn found_regions(flow: [List<Int>]) -> List<model.Nodes> {
+fn found_regions(flow: [List<Int>]) -> List<List<Size>> {
   ordered = reading_order(to_graph(flow))
-  regions = find(ordered).map(span => {
-    var nodes: model.Nodes = 0
-    for node in ordered.nodes[span.start..span.end] { nodes |= model.only(node) }
-    nodes
-  })
-
-  regions.sorted()
+  nodes = ordered.nodes.map(node => Size(node))
+  find(ordered).map(span => nodes[span.start..span.end].sorted()).sorted()
 }
 
 // The flow is compared too, so that a failure shows it.

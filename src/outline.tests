@@ -1,5 +1,5 @@
 import ./model { Nodes, both, only, without }
-import ./samples { each_flow, random_flow, to_listing }
+import ./samples { each_flow, nested_flow, random_flow, to_listing }
 
 fn Outline.members(self, part: Part) -> Nodes {
   if part is :instruction(_) { return only(@start_of(part)) }
@@ -103,6 +103,19 @@ test "the regions of every small routine keep the rules" {
 test "the regions of larger routines keep the rules" (seed: u32) {
   set_time_limit(120s)
   for variation in 0..20 { check_rules(random_flow(u64(seed) * 20 + u64(variation))) }
+}
+
+test "the regions of hundreds of instructions keep the rules" (seed: u64) {
+  set_time_limit(120s)
+  check_rules(nested_flow(seed, 200 + Int(seed % 601)))
+}
+
+test "the large samples have many regions, of every kind and deeply nested" {
+  outlines =
+    List.filled_by(10, seed => Outline(routine.parse(to_listing(nested_flow(u64(seed), 300)))))
+  for kind in Kind.all { expect outlines.any(outline => outline.count_of(kind) > 0) }
+  expect outlines.sum(outline => outline.regions.size) >= 800
+  expect outlines.any(outline => outline.depths.has(10))
 }
 
 fn Outline.sketch(self, part: Part) -> Text {

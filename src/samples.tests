@@ -1,7 +1,7 @@
 // Flow graphs for tests. Each is a list of every instruction's targets, and the list's size stands
 // for the caller.
 import graph { Graph }
-import random
+import random { Rng }
 import ./outline { Outline }
 import ./routine
 
@@ -27,6 +27,60 @@ pub fn random_flow(seed: u64) -> List<List<Int>> {
       else => [near[0], node + 1]
     }
   })
+}
+
+// A long run of random jumps is mostly dead code or one tangle. This nests a compiler's usual
+// shapes instead, and then adds a few stray jumps.
+pub fn nested_flow(seed: u64, size: Size) -> List<List<Int>> {
+  var rng = random.new(seed)
+  var flow: List<List<Int>> = List.filled_by(size, node => [node + 1])
+  var pending: List<(Int, Int)> = [(0, size)]
+  while pending.pop() is some((start, end)) {
+    if end - start >= 4 { pending.append(add_shape(edit flow, start, end, edit rng)) }
+  }
+
+  for _ in 0..rng.below(4) {
+    node = rng.below(size)
+    flow[node] = [rng.between(0, size), node + 1]
+  }
+
+  flow
+}
+
+// Gives the instructions `start..end` a shape, and returns the stretches that are still straight.
+fn add_shape(edit flow: [List<Int>], start: Int, end: Int, edit rng: Rng) -> List<(Int, Int)> {
+  (second, last) = (start + 1, end - 1)
+  middle = rng.between(start + 2, last)
+  match rng.below(16) {
+    0 | 1 => flow[start] = [end, second]  // if
+    2 | 3 => (flow[start], flow[middle - 1]) = ([middle, second], [end])  // if and else
+    4 => (flow[start], flow[last]) = ([end, second], [start])  // while
+    5 => (flow[start], flow[last]) = ([last], [second, end])  // while, with its test last
+    6 | 7 => flow[last] = [start, end]  // do and while
+    8 => (flow[middle - 1], flow[last]) = ([end, middle], [start])  // a loop with a break
+    9 => (flow[start], flow[last]) = ([middle, second], [second, end])  // a jump into a loop
+    10 => flow[start] = [second, middle, second, end]  // switch
+    11 if middle < last => {
+      // A test skips a return, an endless loop, a test that decides nothing or dead code.
+      flow[middle - 1] = if rng.chance(0.25) { [middle + 1] } else { [middle + 1, middle] }
+      flow[middle] = match rng.below(4) {
+        0 => [flow.size]
+        1 => [middle]
+        else => [middle + 1, middle + 1]
+      }
+
+      return [(start, middle - 1), (middle + 1, end)]
+    }
+    else => {}
+  }
+
+  [straight_part(flow, start, middle), straight_part(flow, middle, end)]
+}
+
+// Leaves a jump at either end out of a stretch.
+fn straight_part(flow: [List<Int>], start: Int, end: Int) -> (Int, Int) {
+  from = if flow[start] == [start + 1] { start } else { start + 1 }
+  (from, if flow[end - 1] == [end] { end } else { end - 1 })
 }
 
 // Passes on every flow graph of this size whose instructions have one or two targets.

@@ -1,6 +1,6 @@
 import ./model
 import ./order { reading_order }
-import ./samples { each_flow, random_flow, to_graph }
+import ./samples { each_flow, nested_flow, random_flow, to_graph }
 
 fn found_regions(flow: [List<Int>]) -> List<List<Size>> {
   ordered = reading_order(to_graph(flow))
@@ -23,6 +23,11 @@ test "larger routines have the model's regions" (seed: u32) {
   for variation in 0..20 {
     check_against_model(random_flow(u64(seed) * 20 + u64(variation)))
   }
+}
+
+test "routines of hundreds of instructions have the model's regions" (seed: u64) {
+  set_time_limit(120s)
+  check_against_model(nested_flow(seed, 200 + Int(seed % 101)))
 }
 
 fn ranges(flow: [List<Int>]) -> Text {

@@ -1,4 +1,6 @@
+import ./model { both, without }
 import ./samples { outline_of }
+import ./tour { Stop, Tour }
 
 fn first_action(code: Str) -> Text { action(outline_of("{code} / a: ret").routine, 0) }
 
@@ -65,4 +67,93 @@ test "says that an instruction can't run, for someone who jumps straight to it" 
   outline = outline_of("ret / nop / ret")
   expect describe(outline, outline.part_for(1))
     == "Part 1 of 2, in unreachable code. Line 2: do nothing."
+}
+
+test "a choice counts a branch that decides nothing, but not a switch with one way" {
+  expect top("beq r1 0 a / beq r2 0 b / b: ret / a: ret").contains("It tests whether r1 equals 0.")
+  outline = outline_of("beq r1 0 a / switch r2 b / a: beq r3 0 b / b: ret")
+  expect describe(outline, :region(0)).contains("with 3 instructions. It has 2 tests.")
+}
+
+// Returns the number that follows these words.
+fn number_after(said: Str, words: Str) -> Int? {
+  rest = try said.cut_text(words).1
+  (try rest.words().first()).trim_chars(".").replace(",", "").to_int()
+}
+
+fn instruction_after(tour: Tour, said: Str, words: Str) -> Int {
+  line = number_after(said, words) else panic("it names a line")
+  tour.listing.lines.find(line) else panic("that line has an instruction")
+}
+
+// Checks that control can get to `from`, go straight to `to` and come round again, all in `nodes`.
+fn check_circle(tour: Tour, nodes: model.Nodes, from: Int, to: Int) {
+  flow = tour.listing.flow
+  expect tour.live.has(from) and nodes.has(from) and nodes.has(to) and flow[from].has(to)
+  expect model.reached(flow, to, without(tour.live, nodes)).has(from)
+}
+
+fn check_control_note(tour: Tour, stop: Stop, said: Str) {
+  parts = stop.parts.map(index => copy tour.stops[index])
+  if stop.kind == :loop {
+    from = instruction_after(tour, said, "It goes back to its start from line ")
+    check_circle(tour, stop.nodes, from, tour.start(stop))
+
+    // A loop that shares this one's start has a way back of its own, which isn't the one to name.
+    expect parts[0].kind is none or not parts[0].nodes.has(from)
+    way_out_count = parts.count(part => tour.outline.is_on_way_out(part.part))
+    expect (number_after(said, "It runs ") else 0) == way_out_count
+  } else if stop.kind == :tangle {
+    from = instruction_after(tour, said, "It circles from line ")
+    to = instruction_after(tour, said, " to line ")
+    check_circle(tour, without(stop.nodes, parts[0].nodes), from, to)
+    expect not parts.any(
+      part => part.kind is not none and part.nodes.has(from) and part.nodes.has(to)
+    )
+  } else if stop.kind == :choice {
+    test_count = parts.count(part => tour.ways(part).size > 1)
+    expect said.contains("It tests ") == (test_count == 1)
+    expect (number_after(said, "It has ") else 1) == test_count
+    tested = tour.listing.code[tour.start(stop)].reads
+    expect said.contains(
+      if tested is [a, b] { " whether {a} equals {b}." } else { " the value of {tested[0]}." }
+    )
+  }
+}
+
+// How a description has to begin.
+fn expected_opening(tour: Tour, index: Int) -> Text {
+  stop = tour.stops[index]
+  start = tour.start(stop)
+  var place = "Top", line = tour.listing.lines[start].with_commas()
+  if tour.listing.labels[start].first() is some(label) { line.add(", label {label}") }
+  if stop.parent is some(parent_index) {
+    parent = tour.stops[parent_index]
+    place = "Part {parent.parts.count(other => other <= index)} of {parent.parts.size}"
+    if parent.kind == :unreachable { place.add(", in unreachable code") }
+    if tour.outline.is_on_way_out(stop.part) { place.add(", on the way out of the loop") }
+  }
+
+  kind = stop.kind else return "{place}. Line {line}: "
+  var size = stop.nodes.count().with_noun("instruction")
+  if stop.parts.size < stop.nodes.count() { size.add(" in {stop.parts.size} parts") }
+  "{place}. {capitalized(kind.noun)} at line {line}, with {size}. "
+}
+
+test "every line, count and register in a description is true of the listing" (seed: u64) {
+  set_time_limit(120s)
+  tour = Tour(seed)
+  for index, stop in tour.stops {
+    said = describe(tour.outline, stop.part)
+    opening = expected_opening(tour, index)
+    expect said.first_bytes(opening.size) == opening
+    if stop.kind is none { continue }
+
+    check_control_note(tour, stop, said)
+    expect said.contains("It never ends.")
+      == (stop.nodes.has_any(tour.live) and tour.ways(stop).is_empty())
+    reads = tour.locations(stop, 4, code => code.reads)
+    changes = tour.locations(stop, 4, code => code.changes)
+    expect said.cut_text(" Reads ").1 == "{reads}. Changes {changes}."
+  }
 }

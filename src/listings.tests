@@ -1,0 +1,78 @@
+// Writes untidy listings, and notes what's in them, so that a test needn't ask the program.
+import random { Rng }
+
+pub data Listing {
+  text: Text = "",
+  // The rest are by instruction.
+  flow: List<List<Int>> = [],
+  lines: List<Int> = [],
+  labels: List<List<Text>> = [],
+  code: List<Code> = [],
+}
+
+// An instruction, with the spoken names of what it reads and changes.
+pub data Code { text: Text, reads: List<Text> = [], changes: List<Text> = [] }
+
+// Writes a routine with this flow, but for one more instruction at the end, which returns.
+pub fn random_listing(flow: [List<Int>], edit rng: Rng) -> Listing {
+  caller = flow.size + 1
+  targeted = Set.of(flow.flat_map(targets => targets))
+  var listing = Listing {}, lines = List<Text>()
+  listing.flow = flow.map(targets => if targets == [flow.size] { [caller] } else { copy targets })
+  listing.flow.push([caller])
+
+  // If every instruction were different, every large region would read and change everything.
+  variety = rng.float().powi(2)
+  for node, targets in listing.flow {
+    var labels = List<Text>()
+    if rng.chance(0.1) { labels.push("also{node}") }
+    if targeted.has(node) { labels.push("L{node}") }
+    code = random_code(node, targets, caller, variety, edit rng)
+
+    while rng.chance(0.2) {
+      lines.push(if rng.chance(0.5) { "" } else { "; note: jump L0" })
+    }
+
+    for label in labels { lines.push("{label}:") }
+    if labels.is_empty() or rng.chance(0.3) { lines.push("") }
+    lines[lines.size - 1].add(" {code.text}")
+
+    listing.lines.push(lines.size)
+    listing.labels.push(labels)
+    listing.code.push(code)
+  }
+
+  listing.text = lines.join("\n") + "\n; The end.\n"
+  listing
+}
+
+fn random_code(node: Int, targets: [Int], caller: Int, variety: F64, edit rng: Rng) -> Code {
+  names = List.filled_by(3, _ => "r{if rng.chance(variety) { rng.below(16) } else { 0 }}")
+  (a, b, c) = (names[0], names[1], names[2])
+  match targets {
+    [target] if target == caller => Code { text: "ret {a}", reads: [a] }
+    [next] if next == node + 1 => if rng.chance(variety) {
+      plain_code(a, b, c, edit rng)
+    } else {
+      Code { text: "nop" }
+    }
+    [target] if rng.chance(0.9) => Code { text: "jump L{target}" }
+    [target, next] if next == node + 1 => Code { text: "beq {a}, {b}, L{target}", reads: [a, b] }
+    else => Code { text: "switch {a} {targets.map(target => "L{target}").join(" ")}", reads: [a] }
+  }
+}
+
+fn plain_code(a: Str, b: Str, c: Str, edit rng: Rng) -> Code {
+  match rng.below(7) {
+    0 => Code { text: "move {a}, {b}", reads: [b], changes: [a] }
+    1 => Code { text: "xor {a}, {b}, {c}", reads: [b, c], changes: [a] }
+    2 => Code { text: "load {a}, {b}", reads: [b, "memory"], changes: [a] }
+    3 => Code { text: "store {a}, -8", reads: [a], changes: ["memory"] }
+    4 => Code { text: "in {a}", reads: ["input"], changes: [a] }
+    5 => Code { text: "out {a}", reads: [a], changes: ["output"] }
+    else => {
+      passed: List<Text> = ["r0", "r1", "r2", "r3", "memory"]
+      Code { text: "call f", reads: passed + ["input"], changes: passed + ["output"] }
+    }
+  }
+}

@@ -1,6 +1,7 @@
 import random
 import ./routine
 import ./samples { outline_of, random_flow, to_listing }
+import ./tour { Tour }
 
 const totals: [u8] = embed "../examples/totals.asm"
 
@@ -125,4 +126,144 @@ test "in any session, answers are short plain lines, and back retraces every mov
       visited.push((browser.here, said))
     }
   }
+}
+
+// Returns the index of the stop where README.md says that a move lands, or none if it's refused.
+fn expected_landing(tour: Tour, here: Int, move: Move) -> Int? {
+  stop = tour.stops[here]
+  match move {
+    :top => 0
+    :inward => stop.parts.first()
+    :part(number) => stop.parts.get(number - 1)
+    :outward => stop.parent
+    :next => tour.stops[try stop.parent].parts.first_where(other => other > here)
+    :previous => tour.stops[try stop.parent].parts.last_where(other => other < here)
+    :line(line) => {
+      if line < 1 { return none }
+      instruction_stop(tour, try tour.listing.lines.find_where(other => other >= line))
+    }
+    :label(name) => {
+      instruction_stop(tour, try tour.listing.labels.find_where(names => names.has(name)))
+    }
+    :find(kind) => here + 1 + (try tour.stops[here + 1..].find_where(other => other.kind == kind))
+    :follow(way) => {
+      target = try tour.ways(stop).get(way - 1)
+
+      // Of the stops that have one start, the largest comes first.
+      tour.stops.find_where(other => {
+        is_around_here = other.kind is not none and other.nodes.has_all(stop.nodes)
+        other.nodes.has(target) and not is_around_here and tour.start(other) == target
+      })
+    }
+  }
+}
+
+fn instruction_stop(tour: Tour, node: Int) -> Int? {
+  tour.stops.find_where(stop => stop.kind is none and stop.nodes.has(node))
+}
+
+fn check_move(tour: Tour, here: Int, move: Move) {
+  var browser = Browser { here: tour.stops[here].part }
+  said = browser.obey(tour.outline, :go(move))
+  there = expected_landing(tour, here, move)
+  expect (move, browser.here) == (move, tour.stops[there else here].part)
+  expect (said == speech.describe(tour.outline, browser.here)) == (there is not none)
+  check_speakable(said)
+}
+
+test "from every place, each move lands where a slow search says" (seed: u64) {
+  set_time_limit(120s)
+  tour = Tour(seed)
+  expect Browser(tour.outline).here == tour.stops[0].part
+  for here, stop in tour.stops {
+    for move in [Move.top, :inward, :outward, :next, :previous] { check_move(tour, here, move) }
+    for kind in outline.Kind.all { check_move(tour, here, :find(kind)) }
+    for number in 0..=stop.parts.size + 1 { check_move(tour, here, :part(number)) }
+    for way in 0..=tour.ways(stop).size + 1 { check_move(tour, here, :follow(way)) }
+  }
+}
+
+test "every line and label leads to its instruction" (seed: u64) {
+  set_time_limit(120s)
+  tour = Tour(seed)
+  for line in 0..=tour.listing.text.count("\n") + 1 {
+    check_move(tour, line % tour.stops.size, :line(line))
+  }
+
+  for node in 0..=tour.listing.flow.size {
+    for prefix in ["L", "l", "also"] { check_move(tour, node, :label("{prefix}{node}")) }
+  }
+}
+
+fn expected_title(tour: Tour, index: Int) -> Text {
+  stop = tour.stops[index]
+  line = "line {tour.listing.lines[tour.start(stop)].with_commas()}"
+  if stop.kind is some(kind) { "{kind.noun} at {line}" } else { line }
+}
+
+fn expected_surroundings(tour: Tour, here: Int) -> Text {
+  var titles = List<Text>(), index = here
+  while tour.stops[index].parent is some(parent) {
+    titles.push(expected_title(tour, parent))
+    index = parent
+  }
+
+  if titles.is_empty() { return "This is the top." }
+  nearest = titles.first_items(3).join(". That is in the ")
+  "{titles.size.with_noun("level")} down. This is in the {nearest}."
+}
+
+fn expected_way(tour: Tour, here: Int, way: Int) -> Text {
+  there = expected_landing(tour, here, :follow(way)) else return "return to the caller"
+  title = expected_title(tour, there)
+  way_count = tour.ways(tour.stops[here]).size
+  code = tour.listing.code[tour.start(tour.stops[here])]
+  if way_count == 1 { return title }
+  if way == way_count { return "otherwise, {title}" }
+  if code.text.starts_with("beq") { return "if true, {title}" }
+  "if {code.reads[0]} is {way - 1}, {title}"
+}
+
+// Returns all the pages of a list, by typing what each says to type for more.
+fn whole_answer(tour: Tour, here: Int, line: Str) -> Text {
+  var browser = Browser { here: tour.stops[here].part }
+  said = browser.obey(tour.outline, command.parse(line) else panic("it isn't a command"))
+  check_speakable(said)
+  (page, some(more)) = said.cut_text("For more, type ") else return said
+  page + whole_answer(tour, here, more.trim_suffix("."))
+}
+
+test "in every place, each question gets the answer that a slow search gives" (seed: u64) {
+  set_time_limit(120s)
+  tour = Tour(seed)
+  for here, stop in tour.stops {
+    expect whole_answer(tour, here, "where") == expected_surroundings(tour, here)
+    reads = tour.locations(stop, 16, code => code.reads)
+    expect whole_answer(tour, here, "reads") == "Reads {reads}."
+    changes = tour.locations(stop, 16, code => code.changes)
+    expect whole_answer(tour, here, "changes") == "Changes {changes}."
+
+    parts = List.filled_by(
+      stop.parts.size,
+      at => "Part {at + 1}: {expected_title(tour, stop.parts[at])}.",
+    )
+    expect whole_answer(tour, here, "parts")
+      == if parts.is_empty() { speech.no_parts } else { parts.join(" ") }
+    ways = List.filled_by(
+      tour.ways(stop).size,
+      at => "Way {at + 1}: {expected_way(tour, here, at + 1)}.",
+    )
+    expect whole_answer(tour, here, "ways")
+      == if ways.is_empty() { speech.no_ways } else { ways.join(" ") }
+  }
+
+  counts = [outline.Kind.loop, :choice, :tangle].map(kind => {
+    tour.stops.count(stop => stop.kind == kind).with_noun(kind.name)
+  })
+
+  size = tour.listing.flow.size
+  dead_count = size - tour.live.count_in(0, size)
+  expect whole_answer(tour, 0, "summary")
+    == "The routine has {size.with_noun("instruction")}, {counts[0]}, {counts[1]} and {counts[2]}."
+      + if dead_count > 0 { " {dead_count.with_noun("instruction")} can never run." } else { "" }
 }

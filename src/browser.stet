@@ -15,6 +15,9 @@ pub fn Browser.new(outline: Outline) -> Browser { Browser { here: outline.tree.r
 pub fn Browser.obey(edit self, outline: Outline, typed: Command) -> Text {
   claim is_step(old self, typed, self)
 
+  // Whoever moves, goes back or asks where they are hears about the place where they now stand.
+  claim if self != old self or typed is :ask(:here) { result == speech.describe(outline, @here) }
+
   match typed {
     :go(move) => {
       there = destination(outline, @here, move) catch refusal { return refusal.reason }
@@ -45,6 +48,16 @@ pub proof fn back_undoes_a_move(start: Browser, typed: Command, moved: Browser, 
   require typed is not :back, is_step(start, typed, moved), moved != start
   require is_step(moved, :back, returned)
   claim returned == start
+}
+
+// The same as a listener would notice it: after any move, back says just what `here` said before.
+pub fn back_says_the_same(take browser: Browser, outline: Outline, move: Move) -> Bool {
+  claim result
+
+  start = browser.here
+  heard = browser.obey(outline, :ask(:here))
+  _ = browser.obey(outline, :go(move))
+  browser.here == start or browser.obey(outline, :back) == heard
 }
 
 data Refusal { reason: Text }

@@ -4,13 +4,10 @@
 // that its start dominates, less all that its way out dominates. So the order is a walk down the
 // tree of dominators, in which the only child that could lead to such a way out comes last.
 import graph { Dominators, Graph }
+import ./layout { Layout }
 
-// A *position* is an index in the reading order. Code that can't run follows the rest, and the
-// caller comes last.
 pub data Order {
-  nodes: List<u32>,      // The flow graph's node at each position.
-  positions: List<u32>,  // Each node's position.
-  live_count: Size,      // How many instructions control can reach.
+  layout: Layout,
   // For each live position, where the range that it dominates ends, if that has just one way out.
   single_exit_ends: List<u32?>,
   flow: Graph,  // The edges of `live_flow`, between positions.
@@ -18,6 +15,8 @@ pub data Order {
 
 // The graph's first node is the routine's start, and its last is the caller.
 pub fn reading_order(routine_flow: Graph) -> Order {
+  claim result.layout.nodes.size == routine_flow.node_count
+
   flow = live_flow(routine_flow)
   caller = flow.node_count - 1
   dominators = flow.dominators(0)
@@ -39,19 +38,12 @@ pub fn reading_order(routine_flow: Graph) -> Order {
     arrange_last_first(edit pending[first_child..], subtrees)
   }
 
-  live_count = nodes.size
-  for node, subtree in subtrees {
-    if subtree.size == 0 { nodes.push(u32(node)) }
-  }
-
-  var positions = List.filled(nodes.size, u32(0))
-  for position, node in nodes { positions[node] = u32(position) }
-
-  reordered = Graph.of(nodes, (edit edges, node) => {
-    for target in flow.successors(node) { edges.add(positions[target]) }
+  layout = Layout(nodes, flow.node_count)
+  reordered = Graph.of(layout.nodes, (edit edges, node) => {
+    for target in flow.successors(node) { edges.add(layout.positions[target]) }
   })
 
-  Order { nodes, positions, live_count, single_exit_ends, flow: reordered }
+  Order { layout, single_exit_ends, flow: reordered }
 }
 
 // Drops the edges of code that can't run, and adds one to the caller from the start of each endless

@@ -4,16 +4,19 @@ test "the order has each node once, with the live ones first" (seed: u64) {
   flow = to_graph(random_flow(seed))
   order = reading_order(flow)
   is_live = flow.reached([0])
-  expect order.nodes.size == flow.node_count
-  for node in 0..flow.node_count { expect order.nodes[order.positions[node]] == node }
+  expect order.layout.nodes.size == flow.node_count
+  for node in 0..flow.node_count {
+    expect order.layout.nodes[order.layout.positions[node]] == node
+  }
+
   for node in 0..flow.node_count - 1 {
-    expect is_live[node] == (order.positions[node] < order.live_count)
+    expect is_live[node] == (order.layout.positions[node] < order.layout.live_count)
   }
 }
 
 test "an arm that the compiler moved out of line is read before the join" {
   order = reading_order(to_graph([[3, 1], [2], [5], [4], [2]]))
-  expect order.nodes == [0, 1, 3, 4, 2, 5]
+  expect order.layout.nodes == [0, 1, 3, 4, 2, 5]
   expect order.single_exit_ends == [5, 2, 4, 4, 5]
 }
 

@@ -1,5 +1,6 @@
 // A routine's regions, with what kind each is and what it reads and changes.
 import graph { Graph }
+import ./layout { Layout }
 import ./machine { Locations, nowhere }
 import ./order { reading_order }
 import ./routine { Routine }
@@ -33,13 +34,14 @@ pub type Outline {
   pub readonly routine: Routine,
   pub readonly tree: Tree,
   pub readonly regions: List<Region> = [],  // By the tree's numbers.
-  nodes: List<u32>,  // By position.
-  positions: List<u32>,  // By node.
+  layout: Layout,
   in_order: List<u32> = [],  // The regions in reading order, where each comes before its parts.
   by_kind: List<List<u32>> = [],  // The same, for each kind.
   depths: List<u32> = [],  // How many regions are around each region.
   is_exit_path: List<Bool> = [],  // By a part's first position. See `is_on_way_out`.
 }
+  // Every instruction has exactly one position, by Layout's claims, and so does the caller.
+  claim @layout.nodes.size == @routine.instructions.size + 1
   claim @regions.size == @tree.extents.size
   claim every region in @regions {
     if region.exit is some(edge) { is_real(@routine.flow, edge) }
@@ -49,7 +51,7 @@ pub type Outline {
     if region.kind is :loop {
       region.to_start is some(edge)
         and is_real(@routine.flow, edge)
-        and leads_to_start(@nodes, @positions, @tree.extents[number], edge)
+        and leads_to_start(@layout.nodes, @layout.positions, @tree.extents[number], edge)
     }
   }
 
@@ -64,11 +66,14 @@ spec fn leads_to_start(nodes: [u32], positions: [u32], extent: Extent, edge: Edg
 }
 
 pub fn Outline.new(take routine: Routine) -> Outline {
+  require routine.flow.node_count == routine.instructions.size + 1
+  claim identical(result.routine, old routine)
+
   ordered = reading_order(routine.flow)
   found = spans.find(ordered)
   ranks = finishing_ranks(routine.flow)
   tree = Tree.new(routine.instructions.size)
-  var outline = Outline { routine, tree, nodes: ordered.nodes, positions: ordered.positions }
+  var outline = Outline { routine, tree, layout: ordered.layout }
   for span in found {
     outline.add_region(Extent { start: span.start, end: span.end }, span.shape, ranks)
   }
@@ -79,7 +84,7 @@ pub fn Outline.new(take routine: Routine) -> Outline {
 }
 
 fn Outline.mark_exit_paths(edit self, ranks: [u32]) {
-  var is_exit_path = List.filled(@nodes.size, false), later_parts = List<Part>()
+  var is_exit_path = List.filled(@layout.nodes.size, false), later_parts = List<Part>()
   for number in 0..u32(@regions.size) {
     if @regions[number].kind is not :loop { continue }
     extent = @tree.extents[number]
@@ -91,7 +96,8 @@ fn Outline.mark_exit_paths(edit self, ranks: [u32]) {
     later_parts.sort_by_int(part => ranks[@start_of(part)])
     var count: u32 = 0
     for part in later_parts {
-      if @ways(part).all(to => not extent.has(@positions[to]) or is_exit_path[@positions[to]]) {
+      if @ways(part)
+          .all(to => not extent.has(@layout.positions[to]) or is_exit_path[@layout.positions[to]]) {
         is_exit_path[@tree.extent(part).start] = true
         count += 1
       }
@@ -126,7 +132,7 @@ fn finishing_ranks(flow: Graph) -> List<u32> {
 // It looks only at the region's own parts, so that deep nesting costs nothing extra.
 fn Outline.add_region(edit self, extent: Extent, shape: Shape, ranks: [u32]) {
   number = @tree.wrap(extent)
-  view = View { extent, start: @nodes[extent.start], positions: @positions, ranks }
+  view = View { extent, start: @layout.nodes[extent.start], positions: @layout.positions, ranks }
   var region = Region {}
   for part in @tree.parts(:region(number)) {
     match part {
@@ -136,7 +142,7 @@ fn Outline.add_region(edit self, extent: Extent, shape: Shape, ranks: [u32]) {
         if inner.exit is some(edge) { region.note_edge(edge, view) }
       }
       :instruction(position) => {
-        from = @nodes[position]
+        from = @layout.nodes[position]
         instruction = @routine.instructions[from]
         region.note_effects(instruction.reads(), instruction.changes())
         if shape is :unreachable { continue }
@@ -179,9 +185,11 @@ fn Region.note_effects(edit self, reads: Locations, changes: Locations) {
 }
 
 // Returns the instruction by which control enters a part.
-pub fn Outline.start_of(self, part: Part) -> u32 { @nodes[@tree.extent(part).start] }
+pub fn Outline.start_of(self, part: Part) -> u32 { @layout.nodes[@tree.extent(part).start] }
 
-pub fn Outline.part_for(self, instruction: u32) -> Part { :instruction(@positions[instruction]) }
+pub fn Outline.part_for(self, instruction: u32) -> Part {
+  :instruction(@layout.positions[instruction])
+}
 
 // Returns what a part reads, and what it changes.
 pub fn Outline.effects(self, part: Part) -> (Locations, Locations) {
@@ -194,14 +202,14 @@ pub fn Outline.effects(self, part: Part) -> (Locations, Locations) {
 pub fn Outline.ways(self, part: Part) -> [u32] {
   :region(number) = part else return @routine.flow.successors(@start_of(part))
   exit = @regions[number].exit else return []
-  at = @positions[exit.to]
-  @nodes[at..at + 1]
+  at = @layout.positions[exit.to]
+  @layout.nodes[at..at + 1]
 }
 
 // Returns the largest part that control enters when it goes from a part to an instruction.
 pub fn Outline.entered(self, from: Part, instruction: u32) -> Part {
   source = @tree.extent(from).start
-  target = @positions[instruction]
+  target = @layout.positions[instruction]
   index = @in_order.partition_point(number => {
     extent = @tree.extents[number]
     extent.start < target or (extent.start == target and extent.has(source))

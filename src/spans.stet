@@ -12,8 +12,8 @@ pub data Span { start: u32, end: u32, shape: Shape }
 // Returns the regions by where they end, inner ones first. The last is the whole routine.
 pub fn find(order: Order) -> List<Span> {
   var spans = join_sequences(find_primes(order))
-  live_count = u32(order.live_count)
-  count = u32(order.nodes.size - 1)
+  live_count = u32(order.layout.live_count)
+  count = u32(order.layout.nodes.size - 1)
   if live_count < count {
     spans.push(Span { start: live_count, end: count, shape: :unreachable })
     spans.push(Span { start: 0, end: count, shape: :live_and_dead })
@@ -45,7 +45,7 @@ type Primes {
 // A hammock either is all that its start dominates, which the order has noted, or ends at an
 // instruction that its start dominates. Of those that end at one place, only the shortest is prime.
 fn find_primes(order: Order) -> List<Prime> {
-  count = order.live_count
+  count = order.layout.live_count
   sources = order.flow.reversed()
   var primes = Primes { longest_from: List.filled(count, 0), leading_to: List.filled(count, none) }
   var subtrees = List<u32>(), candidates = List<Candidate>()

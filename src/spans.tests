@@ -4,7 +4,7 @@ import ./samples { each_flow, nested_flow, random_flow, to_graph }
 
 fn found_regions(flow: [List<Int>]) -> List<List<Size>> {
   ordered = reading_order(to_graph(flow))
-  nodes = ordered.nodes.map(node => Size(node))
+  nodes = ordered.layout.nodes.map(node => Size(node))
   find(ordered).map(span => nodes[span.start..span.end].sorted()).sorted()
 }
 

@@ -1,0 +1,64 @@
+// Where each node of a routine's flow graph comes in the reading order.
+
+// A *position* is an index in the reading order. Code that can't run follows the rest, and the
+// caller, which is the last node, comes last.
+pub type Layout {
+  pub readonly nodes: List<u32>,      // The node at each position.
+  pub readonly positions: List<u32>,  // Each node's position.
+  pub readonly live_count: Size,      // How many instructions control can reach.
+}
+  claim 0 < @live_count < @nodes.size and @positions.size == @nodes.size
+  // Each position has exactly one node, and each node has exactly one position.
+  claim every position, node in @nodes { node < @positions.size and @positions[node] == position }
+  claim every node, position in @positions { position < @nodes.size and @nodes[position] == node }
+  // The routine's start is first, and the caller is last.
+  claim @nodes[0] == 0 and @nodes[@nodes.size - 1] == @nodes.size - 1
+
+const unplaced = u32.max_value()
+
+// Takes the live instructions in reading order, and adds the other nodes in the listing's order.
+pub fn Layout.new(take nodes: List<u32>, node_count: Size) -> Layout {
+  require nodes.first() == 0 and node_count < unplaced
+  claim result.nodes.size == node_count
+
+  live_count = nodes.size
+  caller = node_count - 1
+  var positions = List.filled(caller, unplaced)
+  for position, node in nodes {
+    invariant every at in 0..position { nodes[at] < caller and positions[nodes[at]] == at }
+    invariant every other, at in positions {
+      at == unplaced or (at < position and nodes[at] == other)
+    }
+
+    if positions[node] != unplaced { panic("the reading order has no instruction twice") }
+    positions[node] = Position(position)
+  }
+
+  for node in 0..u32(caller) {
+    invariant nodes.size >= live_count and nodes[0] == 0
+    invariant every at, other in nodes { other < caller and positions[other] == at }
+    invariant every other, at in positions {
+      (at == unplaced and other >= node) or (at < nodes.size and nodes[at] == other)
+    }
+
+    if positions[node] != unplaced { continue }
+    positions[node] = Position(nodes.size)
+    nodes.push(node)
+  }
+
+  proof same_size(nodes, positions)
+  nodes.push(u32(caller))
+  positions.push(u32(caller))
+  Layout { nodes, positions, live_count }
+}
+
+type Position = u32 where it < unplaced
+
+proof fn same_size(nodes: [u32], positions: [u32]) {
+  require every at, node in nodes { node < positions.size and positions[node] == at }
+  require every node, at in positions { at < nodes.size and nodes[at] == node }
+  claim nodes.size == positions.size
+
+  pigeonhole_in_range(nodes, node => node, 0, positions.size)
+  pigeonhole_in_range(positions, at => at, 0, nodes.size)
+}

@@ -69,14 +69,24 @@ pub fn Outline.new(take routine: Routine) -> Outline {
   require routine.flow.node_count == routine.instructions.size + 1
   claim identical(result.routine, old routine)
 
+  // The top region holds every instruction, so each has an innermost region (`Tree.innermost`).
+  claim result.tree.extent(result.tree.root()).start == 0
+  claim result.tree.extent(result.tree.root()).end == result.routine.instructions.size
+  claim every instruction in 0..result.routine.instructions.size {
+    result.tree.innermost(result.layout.positions[instruction]) is not none
+  }
+
   ordered = reading_order(routine.flow)
   found = spans.find(ordered)
   ranks = finishing_ranks(routine.flow)
-  tree = Tree.new(routine.instructions.size)
-  var outline = Outline { routine, tree, layout: ordered.layout }
+  count = routine.instructions.size
+  var outline = Outline { routine, tree: Tree(count), layout: ordered.layout }
   for span in found {
     outline.add_region(Extent { start: span.start, end: span.end }, span.shape, ranks)
   }
+
+  top = outline.tree.extent(outline.tree.root())
+  if top.start != 0 or top.end != count { panic("the last region is the whole routine") }
 
   outline.mark_exit_paths(ranks)
   outline.index_regions()
@@ -135,6 +145,8 @@ fn Outline.add_region(edit self, extent: Extent, shape: Shape, ranks: [u32]) {
   view = View { extent, start: @layout.nodes[extent.start], positions: @layout.positions, ranks }
   var region = Region {}
   for part in @tree.parts(:region(number)) {
+    invariant if region.exit is some(edge) { is_real(@routine.flow, edge) }
+
     match part {
       :region(inner_number) => {
         inner = @regions[inner_number]
@@ -148,7 +160,11 @@ fn Outline.add_region(edit self, extent: Extent, shape: Shape, ranks: [u32]) {
         if shape is :unreachable { continue }
         targets = @routine.flow.successors(from)
         if targets.size > 1 { region.test_count += 1 }
-        for to in targets { region.note_edge(Edge { from, to }, view) }
+        for to in targets {
+          invariant if region.exit is some(edge) { is_real(@routine.flow, edge) }
+
+          region.note_edge(Edge { from, to }, view)
+        }
       }
     }
   }

@@ -15,6 +15,28 @@ spec fn is_within(inner: Extent, outer: Extent) -> Bool {
   outer.start <= inner.start and inner.end <= outer.end
 }
 
+// A part's first position, and the one after its last. A region that isn't in `extents` is empty.
+pub spec fn bounds(extents: [Extent], part: Part) -> (Int, Int) {
+  match part {
+    :instruction(position) => (position, position + 1)
+    :region(region) if region < extents.size => (extents[region].start, extents[region].end)
+    :region(_) => (0, 0)
+  }
+}
+
+// Where the first `count` of a region's parts end.
+pub spec fn boundary(extents: [Extent], parts: [Part], start: Int, count: Int) -> Int {
+  if 0 < count <= parts.size { bounds(extents, parts[count - 1]).1 } else { start }
+}
+
+// These parts, laid end to end, are just the positions `start..end`, and none of them is empty.
+pub spec fn fills(extents: [Extent], parts: [Part], start: Int, end: Int) -> Bool {
+  boundary(extents, parts, start, parts.size) == end and every index, part in parts {
+    bounds(extents, part).0 == boundary(extents, parts, start, index)
+      and start <= bounds(extents, part).0 < bounds(extents, part).1 <= end
+  }
+}
+
 pub type Tree {
   pub readonly extents: List<Extent> = [],  // By region.
   owners: List<u32?>,  // The innermost region at each position.
@@ -43,6 +65,19 @@ pub type Tree {
   claim every extent in @extents { extent.end <= @extents[@extents.size - 1].end }
   claim every at, outermost in @links.outermost {
     if outermost is some(region) { region < @extents.size and @extents[region].start == at }
+  }
+  // A region's parts fill it, with no gap and no overlap, and those that are regions came before
+  // it.
+  claim @links.part_starts.size == @extents.size + 1
+  claim @links.part_starts[@extents.size] == @links.parts.size
+  claim every region, extent in @extents {
+    @links.part_starts[region] <= @links.part_starts[region + 1] <= @links.parts.size
+      and fills(
+        @extents[..region],
+        @links.parts[@links.part_starts[region]..@links.part_starts[region + 1]],
+        extent.start,
+        extent.end,
+      )
   }
 
 type Links {
@@ -76,6 +111,9 @@ pub fn Tree.wrap(edit self, extent: Extent) -> u32 {
     invariant every position, is_interior in @is_interior {
       is_interior == ((old @is_interior)[position] or extent.start < position < at)
     }
+
+    invariant at <= extent.end and (old @links.parts).is_prefix_of(@links.parts)
+    invariant fills(@extents, @links.parts[old @links.parts.size..], extent.start, at)
 
     if at > extent.start { @is_interior[at] = true }
     if @owners[at] is none {
@@ -123,6 +161,11 @@ pub fn Tree.parent(self, part: Part) -> u32? {
 }
 
 pub fn Tree.parts(self, part: Part) -> [Part] {
+  claim if part is :region(region) {
+    region < @extents.size
+      and fills(@extents[..region], result, @extents[region].start, @extents[region].end)
+  }
+
   :region(region) = part else return []
   @links.parts[@links.part_starts[region]..@links.part_starts[region + 1]]
 }

@@ -17,31 +17,42 @@ pub type Layout {
 const unplaced = u32.max_value()
 
 // Takes the live instructions in reading order, and adds the other nodes in the listing's order.
-pub fn Layout.new(take nodes: List<u32>, node_count: Size) -> Layout {
-  require nodes.first() == 0 and node_count < unplaced
-  claim result.nodes.size == node_count
+pub fn Layout.new(take nodes: List<u32>, is_live: [Bool]) -> Layout {
+  require nodes.first() == 0 and is_live.size < unplaced
+  claim result.nodes.size == is_live.size
+  claim every node in 0..is_live.size - 1 {
+    (result.positions[node] < result.live_count) == is_live[node]
+  }
 
   live_count = nodes.size
-  caller = node_count - 1
+  caller = is_live.size - 1
   var positions = List.filled(caller, unplaced)
   for position, node in nodes {
-    invariant every at in 0..position { nodes[at] < caller and positions[nodes[at]] == at }
+    invariant every at in 0..position {
+      nodes[at] < caller and positions[nodes[at]] == at and is_live[nodes[at]]
+    }
+
     invariant every other, at in positions {
       at == unplaced or (at < position and nodes[at] == other)
     }
 
     if positions[node] != unplaced { panic("the reading order has no instruction twice") }
+    if not is_live[node] { panic("the reading order has no dead code") }
     positions[node] = Position(position)
   }
 
   for node in 0..u32(caller) {
     invariant nodes.size >= live_count and nodes[0] == 0
-    invariant every at, other in nodes { other < caller and positions[other] == at }
+    invariant every at, other in nodes {
+      other < caller and positions[other] == at and is_live[other] == (at < live_count)
+    }
+
     invariant every other, at in positions {
       (at == unplaced and other >= node) or (at < nodes.size and nodes[at] == other)
     }
 
     if positions[node] != unplaced { continue }
+    if is_live[node] { panic("the reading order has all the live code") }
     positions[node] = Position(nodes.size)
     nodes.push(node)
   }

@@ -5,6 +5,7 @@
 // tree of dominators, in which the only child that could lead to such a way out comes last.
 import graph { Dominators, Graph }
 import ./layout { Layout }
+import ./walks { can_run, live_nodes }
 
 pub data Order {
   layout: Layout,
@@ -13,11 +14,19 @@ pub data Order {
   flow: Graph,  // The edges of `live_flow`, between positions.
 }
 
+pub spec fn has_live_code_first(layout: Layout, flow: Graph) -> Bool {
+  every position in 0..layout.nodes.size - 1 {
+    (position < layout.live_count) == can_run(flow, layout.nodes[position])
+  }
+}
+
 // The graph's first node is the routine's start, and its last is the caller.
 pub fn reading_order(routine_flow: Graph) -> Order {
   claim result.layout.nodes.size == routine_flow.node_count
+  claim has_live_code_first(result.layout, routine_flow)
 
-  flow = live_flow(routine_flow)
+  is_live = live_nodes(routine_flow)
+  flow = live_flow(routine_flow, is_live)
   caller = flow.node_count - 1
   dominators = flow.dominators(0)
   subtrees = measure_subtrees(flow, dominators)
@@ -38,7 +47,7 @@ pub fn reading_order(routine_flow: Graph) -> Order {
     arrange_last_first(edit pending[first_child..], subtrees)
   }
 
-  layout = Layout(nodes, flow.node_count)
+  layout = Layout(nodes, is_live)
   reordered = Graph.of(layout.nodes, (edit edges, node) => {
     for target in flow.successors(node) { edges.add(layout.positions[target]) }
   })
@@ -48,9 +57,8 @@ pub fn reading_order(routine_flow: Graph) -> Order {
 
 // Drops the edges of code that can't run, and adds one to the caller from the start of each endless
 // loop. The search for regions relies on every instruction having a path to the caller.
-fn live_flow(flow: Graph) -> Graph {
+fn live_flow(flow: Graph, is_live: [Bool]) -> Graph {
   caller = flow.node_count - 1
-  is_live = flow.reached([0])  // allow(slow-guard): it checks just one node.
   components = flow.strongly_connected_components()
   var has_exit = List.filled(components.count, false)
   var first_entry = List.filled(components.count, u32(caller))

@@ -25,6 +25,7 @@ test "a loop's last test has two ways out" {
 }
 
 test "only an endless loop gets an edge to the caller, and dead code loses its edges" {
-  flow = live_flow(to_graph([[0, 1], [3], [3], [2], [4]]))
+  whole = to_graph([[0, 1], [3], [3], [2], [4]])
+  flow = live_flow(whole, live_nodes(whole))
   expect "{flow.to_lists()}" == "[[0, 1], [3], [3], [2, 5], [], []]"
 }

@@ -1,4 +1,5 @@
 import random
+import ./region { Kind }
 import ./routine
 import ./samples { outline_of, random_flow, to_listing }
 import ./tour { Tour }
@@ -177,7 +178,7 @@ test "from every place, each move lands where a slow search says" (seed: u64) {
   expect Browser(tour.outline).here == tour.stops[0].part
   for here, stop in tour.stops {
     for move in [Move.top, :inward, :outward, :next, :previous] { check_move(tour, here, move) }
-    for kind in outline.Kind.all { check_move(tour, here, :find(kind)) }
+    for kind in Kind.all { check_move(tour, here, :find(kind)) }
     for number in 0..=stop.parts.size + 1 { check_move(tour, here, :part(number)) }
     for way in 0..=tour.ways(stop).size + 1 { check_move(tour, here, :follow(way)) }
   }
@@ -257,7 +258,7 @@ test "in every place, each question gets the answer that a slow search gives" (s
       == if ways.is_empty() { speech.no_ways } else { ways.join(" ") }
   }
 
-  counts = [outline.Kind.loop, :choice, :tangle].map(kind => {
+  counts = [Kind.loop, :choice, :tangle].map(kind => {
     tour.stops.count(stop => stop.kind == kind).with_noun(kind.name)
   })
 

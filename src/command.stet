@@ -1,5 +1,5 @@
 // The commands that a person can type.
-import ./outline { Kind }
+import ./region { Kind }
 
 pub type Command = go(Move) | ask(Question) | back | quit
 

@@ -1,39 +1,17 @@
 // A routine's regions, with what kind each is and what it reads and changes.
 import graph { Graph }
 import ./layout { Layout }
-import ./machine { Locations, nowhere }
+import ./machine { Locations }
 import ./order { reading_order }
+import ./region { Kind, Region, survey }
 import ./routine { Routine }
-import ./spans { Shape }
+import ./spans
 import ./tree { Extent, Part, Tree }
-
-pub table Kind | noun: Str {
-  sequence     | "sequence"
-  choice       | "choice"
-  loop         | "loop"
-  tangle       | "tangle"
-  unreachable  | "unreachable code"
-  routine      | "routine"  // Holds the live code and the unreachable code, if there's any.
-}
-
-// Joins two nodes of the routine's flow graph.
-pub data Edge { from: u32, to: u32 }
-
-pub data Region {
-  kind: Kind = :sequence,
-  reads: Locations = nowhere,
-  changes: Locations = nowhere,
-  test_count: u32 = 0,       // The branches and switches that are its own parts.
-  exit_path_count: u32 = 0,  // The parts that are on a loop's way out.
-  exit: Edge? = none,        // One of the edges that leave it, which all go to the same place.
-  to_start: Edge? = none,    // An edge from one of its parts back to its start.
-  to_middle: Edge? = none,   // An edge that closes a circle of its parts, and avoids its start.
-}
 
 pub type Outline {
   pub readonly routine: Routine,
   pub readonly tree: Tree,
-  pub readonly regions: List<Region> = [],  // By the tree's numbers.
+  pub readonly regions: List<Region>,  // By the tree's numbers.
   layout: Layout,
   in_order: List<u32> = [],  // The regions in reading order, where each comes before its parts.
   by_kind: List<List<u32>> = [],  // The same, for each kind.
@@ -42,52 +20,36 @@ pub type Outline {
 }
   // Every instruction has exactly one position, by Layout's claims, and so does the caller.
   claim @layout.nodes.size == @routine.instructions.size + 1
+  // The top region holds every instruction.
+  claim @tree.extents.last() is some(top)
+    and top.start == 0
+    and top.end == @routine.instructions.size
   claim @regions.size == @tree.extents.size
-  claim every region in @regions {
-    if region.exit is some(edge) { is_real(@routine.flow, edge) }
-  }
-  // Every loop holds an instruction that leads straight to the loop's start.
   claim every number, region in @regions {
-    if region.kind is :loop {
-      region.to_start is some(edge)
-        and is_real(@routine.flow, edge)
-        and leads_to_start(@layout.nodes, @layout.positions, @tree.extents[number], edge)
-    }
+    region.is_true_of(@routine, @layout, @tree.extents[number])
   }
 
-spec fn is_real(flow: Graph, edge: Edge) -> Bool {
-  edge.from < flow.node_count and flow.successors(edge.from).has(edge.to)
-}
-
-spec fn leads_to_start(nodes: [u32], positions: [u32], extent: Extent, edge: Edge) -> Bool {
-  positions.get(edge.from) is some(from)
-    and extent.start <= from < extent.end
-    and nodes.get(extent.start) == edge.to
+// Every instruction has an innermost region, and `Tree.innermost` claims that it has only one.
+pub proof fn no_instruction_is_left_out(outline: Outline, instruction: u32) {
+  require instruction < outline.routine.instructions.size
+  claim outline.tree.innermost(outline.layout.positions[instruction]) is not none
 }
 
 pub fn Outline.new(take routine: Routine) -> Outline {
   require routine.flow.node_count == routine.instructions.size + 1
   claim identical(result.routine, old routine)
 
-  // The top region holds every instruction, so each has an innermost region (`Tree.innermost`).
-  claim result.tree.extent(result.tree.root()).start == 0
-  claim result.tree.extent(result.tree.root()).end == result.routine.instructions.size
-  claim every instruction in 0..result.routine.instructions.size {
-    result.tree.innermost(result.layout.positions[instruction]) is not none
-  }
-
   ordered = reading_order(routine.flow)
   found = spans.find(ordered)
-  ranks = finishing_ranks(routine.flow)
   count = routine.instructions.size
-  var outline = Outline { routine, tree: Tree(count), layout: ordered.layout }
-  for span in found {
-    outline.add_region(Extent { start: span.start, end: span.end }, span.shape, ranks)
-  }
-
-  top = outline.tree.extent(outline.tree.root())
+  var tree = Tree(count)
+  for span in found { _ = tree.wrap(Extent { start: span.start, end: span.end }) }
+  top = tree.extent(tree.root())
   if top.start != 0 or top.end != count { panic("the last region is the whole routine") }
 
+  ranks = finishing_ranks(routine.flow)
+  regions = survey(routine, ordered.layout, tree, found, ranks)
+  var outline = Outline { routine, tree, regions, layout: ordered.layout }
   outline.mark_exit_paths(ranks)
   outline.index_regions()
   outline
@@ -137,67 +99,6 @@ fn finishing_ranks(flow: Graph) -> List<u32> {
   // allow(slow-guard): it checks just one node.
   for rank, node in flow.postorder([0]) { ranks[node] = u32(rank) }
   ranks
-}
-
-// It looks only at the region's own parts, so that deep nesting costs nothing extra.
-fn Outline.add_region(edit self, extent: Extent, shape: Shape, ranks: [u32]) {
-  number = @tree.wrap(extent)
-  view = View { extent, start: @layout.nodes[extent.start], positions: @layout.positions, ranks }
-  var region = Region {}
-  for part in @tree.parts(:region(number)) {
-    invariant if region.exit is some(edge) { is_real(@routine.flow, edge) }
-
-    match part {
-      :region(inner_number) => {
-        inner = @regions[inner_number]
-        region.note_effects(inner.reads, inner.changes)
-        if inner.exit is some(edge) { region.note_edge(edge, view) }
-      }
-      :instruction(position) => {
-        from = @layout.nodes[position]
-        instruction = @routine.instructions[from]
-        region.note_effects(instruction.reads(), instruction.changes())
-        if shape is :unreachable { continue }
-        targets = @routine.flow.successors(from)
-        if targets.size > 1 { region.test_count += 1 }
-        for to in targets {
-          invariant if region.exit is some(edge) { is_real(@routine.flow, edge) }
-
-          region.note_edge(Edge { from, to }, view)
-        }
-      }
-    }
-  }
-
-  region.kind = kind_of(shape, region.to_start is not none, region.to_middle is not none)
-  @regions.push(region)
-}
-
-table kind_of(shape: Shape, returns_to_start: Bool, circles_elsewhere: Bool) -> Kind {
-  :sequence      | _     | _     => :sequence
-  :unreachable   | _     | _     => :unreachable
-  :live_and_dead | _     | _     => :routine
-  :prime         | _     | true  => :tangle
-  :prime         | true  | false => :loop
-  :prime         | false | false => :choice
-}
-
-// What it takes to tell where an edge leads, as seen from one region.
-data View { extent: Extent, start: u32, positions: [u32], ranks: [u32] }
-
-fn Region.note_edge(edit self, edge: Edge, view: View) {
-  if not (view.extent.has(view.positions[edge.from]) and view.extent.has(view.positions[edge.to])) {
-    @exit = edge
-  } else if edge.to == view.start {
-    @to_start = edge
-  } else if view.ranks[edge.to] >= view.ranks[edge.from] {
-    @to_middle = edge
-  }
-}
-
-fn Region.note_effects(edit self, reads: Locations, changes: Locations) {
-  @reads = @reads.union(reads)
-  @changes = @changes.union(changes)
 }
 
 // Returns the instruction by which control enters a part.

@@ -1,3 +1,4 @@
+import ./machine { nowhere }
 import ./model { Nodes, both, only, without }
 import ./samples { each_flow, nested_flow, random_flow, to_listing }
 

@@ -1,6 +1,7 @@
 // Puts the outline into short sentences, with no symbols that a screen reader might skip.
 import ./machine { Instruction, Locations, Value }
-import ./outline { Kind, Outline, Region }
+import ./outline { Outline }
+import ./region { Kind, Region }
 import ./routine { Routine }
 import ./tree { Part }
 

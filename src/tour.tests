@@ -4,7 +4,8 @@
 import random
 import ./listings { Code, Listing, random_listing }
 import ./model { Nodes, both, without }
-import ./outline { Kind, Outline }
+import ./outline { Outline }
+import ./region { Kind }
 import ./routine
 import ./samples { nested_flow, random_flow }
 import ./tree { Part }

@@ -37,6 +37,7 @@ pub proof fn no_instruction_is_left_out(outline: Outline, instruction: u32) {
 
 pub fn Outline.new(take routine: Routine) -> Outline {
   require routine.flow.node_count == routine.instructions.size + 1
+  require routine.flow.successors(routine.instructions.size).is_empty()
   claim identical(result.routine, old routine)
 
   ordered = reading_order(routine.flow)

@@ -1,9 +1,12 @@
 // Works out each region's kind, its way out, and what it reads and changes.
+import graph { Graph }
 import ./layout { Layout }
 import ./machine { Locations, nowhere }
+import ./order { has_live_code_first }
 import ./routine { Routine }
+import ./rules { can_step, is_in, is_only_entered_at_start, is_way_out, only_leaves_for }
 import ./spans { Shape, Span }
-import ./tree { Extent, Part, Tree }
+import ./tree { Extent, Part, Tree, boundary }
 import ./walks { leads_to }
 
 pub table Kind | noun: Str {
@@ -31,14 +34,26 @@ pub data Region {
 
 // What holds of every region.
 pub spec fn Region.is_true_of(self, routine: Routine, layout: Layout, extent: Extent) -> Bool {
-  (if @exit is some(edge) { leads_to(routine.flow, edge.from, edge.to) })
-    and if @kind is :loop {
-      @to_start is some(edge)
-        and leads_to(routine.flow, edge.from, edge.to)
-        and layout.positions.get(edge.from) is some(from)
-        and extent.start <= from < extent.end
-        and layout.nodes.get(extent.start) == edge.to
+  is_only_entered_at_start(routine.flow, layout, extent)
+    and only_leaves_for(routine.flow, layout, extent, @exit?.to)
+    and @has_real_edges(routine.flow, layout, extent)
+    and if @kind is :loop { @to_start is not none }
+}
+
+spec fn Region.has_real_edges(self, flow: Graph, layout: Layout, extent: Extent) -> Bool {
+  (if @exit is some(edge) { is_way_out(flow, layout, extent, edge.from, edge.to) })
+    and (if @to_start is some(edge) {
+      is_inner(flow, layout, extent, edge) and layout.positions[edge.to] == extent.start
+    })
+    and if @to_middle is some(edge) {
+      is_inner(flow, layout, extent, edge) and layout.positions[edge.to] != extent.start
     }
+}
+
+spec fn is_inner(flow: Graph, layout: Layout, extent: Extent, edge: Edge) -> Bool {
+  can_step(flow, edge.from, edge.to)
+    and is_in(layout, extent, edge.from)
+    and is_in(layout, extent, edge.to)
 }
 
 // Returns the tree's regions by their numbers. The tree was made from `spans`.
@@ -50,12 +65,21 @@ pub fn survey(
   ranks: [u32],
 ) -> List<Region> {
   require spans.size == tree.extents.size
+  proved require belong_together(routine, layout, tree)
   claim result.size == tree.extents.size
   claim every number, region in result { region.is_true_of(routine, layout, tree.extents[number]) }
 
-  var so_far = Survey { routine, layout, tree, ranks }
+  var so_far = Survey { routine, layout, tree, ranks, sources: find_sources(routine.flow, layout) }
   for span in spans { so_far.add_region(span.shape) }
   so_far.regions
+}
+
+spec fn belong_together(routine: Routine, layout: Layout, tree: Tree) -> Bool {
+  layout.nodes.size == routine.flow.node_count
+    and layout.nodes.size == routine.instructions.size + 1
+    and has_live_code_first(layout, routine.flow)
+    and routine.flow.successors(routine.instructions.size).is_empty()
+    and every extent in tree.extents { extent.end <= routine.instructions.size }
 }
 
 type Survey {
@@ -63,36 +87,57 @@ type Survey {
   layout: read Layout,
   tree: read Tree,
   ranks: [u32],  // By node. An edge leads to a lower rank unless it closes a circle.
+  // By node. A range of positions that has all the live code that leads to it.
+  sources: List<Extent>,
   regions: List<Region> = [],
 }
+  claim belong_together(@routine, @layout, @tree)
+  claim has_sources(@sources, @routine.flow, @layout, @layout.nodes.size)
   claim @regions.size <= @tree.extents.size
   claim every number, region in @regions {
     region.is_true_of(@routine, @layout, @tree.extents[number])
   }
 
-// It looks only at the region's own parts, so that deep nesting costs nothing extra.
-fn Survey.add_region(edit self, shape: Shape) {
-  extent = @tree.extents[@regions.size]
-  var region = Region {}
-  for part in @tree.parts(:region(u32(@regions.size))) {
-    match part {
-      :region(number) => {
-        inner = @regions[number]
-        region.note_effects(inner.reads, inner.changes)
-        if inner.exit is some(edge) { @note_edge(edit region, extent, edge) }
-      }
-      :instruction(position) => {
-        from = @layout.nodes[position]
-        instruction = @routine.instructions[from]
-        region.note_effects(instruction.reads(), instruction.changes())
-        if shape is :unreachable { continue }
-        targets = @routine.flow.successors(from)
-        if targets.size > 1 { region.test_count += 1 }
-        for to in targets { @note_edge(edit region, extent, Edge { from, to }) }
+// `sources` covers the edges from the first `count` positions.
+spec fn has_sources(sources: [Extent], flow: Graph, layout: Layout, count: Int) -> Bool {
+  every from: u32 {
+    every to: u32 {
+      if can_step(flow, from, to) and layout.positions.get(from) is some(at) and at < count {
+        to < sources.size and sources[to].start <= at < sources[to].end
       }
     }
   }
+}
 
+fn find_sources(flow: Graph, layout: Layout) -> List<Extent> {
+  claim has_sources(result, flow, layout, layout.live_count)
+
+  var sources = List.filled(flow.node_count, Extent { start: u32.max_value(), end: 0 })
+  for at in 0..u32(layout.live_count) {
+    invariant has_sources(sources, flow, layout, at)
+
+    targets = flow.successors(layout.nodes[at])
+    for index, to in targets {
+      invariant has_sources(sources, flow, layout, at)
+      invariant every done in targets[..index] {
+        done < sources.size and sources[done].start <= at < sources[done].end
+      }
+
+      sources[to] = Extent { start: min(sources[to].start, at), end: max(sources[to].end, at + 1) }
+    }
+  }
+
+  sources
+}
+
+// It looks only at the region's own parts, so that deep nesting costs nothing extra.
+fn Survey.add_region(edit self, shape: Shape) {
+  require @regions.size < @tree.extents.size
+
+  number = u32(@regions.size)
+  @check_ways_in(number)
+  var region = @follow_edges(number)
+  (region.reads, region.changes) = @effects(number)
   region.kind = kind_of(shape, region.to_start is not none, region.to_middle is not none)
   @regions.push(region)
 }
@@ -106,17 +151,113 @@ table kind_of(shape: Shape, returns_to_start: Bool, circles_elsewhere: Bool) -> 
   :prime         | false | false => :choice
 }
 
+// The search for regions is only tested, so a mistake in it stops here before it misleads anyone.
+fn Survey.check_ways_in(self, number: u32) {
+  proved require number == @regions.size and number < @tree.extents.size
+  claim is_only_entered_at_start(@routine.flow, @layout, @tree.extents[number])
+
+  extent = @tree.extents[number]
+  parts = @tree.parts(:region(number))
+  for index, part in parts {
+    invariant every from: u32 {
+      every to: u32 {
+        if can_step(@routine.flow, from, to)
+            and @layout.positions.get(to) is some(at)
+            and extent.start < at < boundary(@tree.extents[..number], parts, extent.start, index) {
+          is_in(@layout, extent, from)
+        }
+      }
+    }
+
+    sources = @sources[@layout.nodes[@tree.extent(part).start]]
+    if index > 0 and (sources.start < extent.start or sources.end > extent.end) {
+      panic("control enters a region only at its start")
+    }
+  }
+}
+
+// Returns a region that has only its edges and its count of tests filled in.
+fn Survey.follow_edges(self, number: u32) -> Region {
+  proved require number == @regions.size and number < @tree.extents.size
+  claim result.has_real_edges(@routine.flow, @layout, @tree.extents[number])
+  claim only_leaves_for(@routine.flow, @layout, @tree.extents[number], result.exit?.to)
+
+  extent = @tree.extents[number]
+  parts = @tree.parts(:region(number))
+  var region = Region {}
+  for index, part in parts {
+    spec done = boundary(@tree.extents[..number], parts, extent.start, index)
+
+    invariant @has_followed(region, extent, done)
+
+    match part {
+      :region(inner) => if @regions[inner].exit is some(edge) {
+        @note_edge(edit region, extent, edge)
+      }
+      :instruction(position) => if position < @layout.live_count {
+        from = @layout.nodes[position]
+        targets = @routine.flow.successors(from)
+        if targets.size > 1 { region.test_count += 1 }
+        for way, to in targets {
+          invariant @has_followed(region, extent, position)
+          invariant every seen in targets[..way] {
+            is_in(@layout, extent, seen) or region.exit?.to == seen
+          }
+
+          @note_edge(edit region, extent, Edge { from, to })
+        }
+      }
+    }
+  }
+
+  region
+}
+
+// The region's exit stands for every way out from the positions before `end`.
+spec fn Survey.has_followed(self, region: Region, extent: Extent, end: Int) -> Bool {
+  region.has_real_edges(@routine.flow, @layout, extent) and every from: u32 {
+    every to: u32 {
+      if is_way_out(@routine.flow, @layout, extent, from, to) and @layout.positions[from] < end {
+        region.exit?.to == to
+      }
+    }
+  }
+}
+
 fn Survey.note_edge(self, edit region: Region, extent: Extent, edge: Edge) {
-  if not (extent.has(@layout.positions[edge.from]) and extent.has(@layout.positions[edge.to])) {
+  proved require can_step(@routine.flow, edge.from, edge.to) and is_in(@layout, extent, edge.from)
+  proved require region.has_real_edges(@routine.flow, @layout, extent)
+  claim region.has_real_edges(@routine.flow, @layout, extent)
+  claim is_in(@layout, extent, edge.to) or region.exit?.to == edge.to
+  claim if old region.exit is some(earlier) { region.exit?.to == earlier.to }
+
+  at = @layout.positions[edge.to]
+  if not extent.has(at) {
+    if region.exit is some(other) and other.to != edge.to { panic("a region has one way out") }
     region.exit = edge
-  } else if edge.to == @layout.nodes[extent.start] {
+  } else if at == extent.start {
     region.to_start = edge
   } else if @ranks[edge.to] >= @ranks[edge.from] {
     region.to_middle = edge
   }
 }
 
-fn Region.note_effects(edit self, reads: Locations, changes: Locations) {
-  @reads = @reads.union(reads)
-  @changes = @changes.union(changes)
+// Returns what a region reads, and what it changes.
+fn Survey.effects(self, number: u32) -> (Locations, Locations) {
+  var reads = nowhere, changes = nowhere
+  for part in @tree.parts(:region(number)) {
+    match part {
+      :region(inner) => {
+        reads = reads.union(@regions[inner].reads)
+        changes = changes.union(@regions[inner].changes)
+      }
+      :instruction(position) => {
+        instruction = @routine.instructions[@layout.nodes[position]]
+        reads = reads.union(instruction.reads())
+        changes = changes.union(instruction.changes())
+      }
+    }
+  }
+
+  (reads, changes)
 }

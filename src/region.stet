@@ -37,7 +37,9 @@ pub spec fn Region.is_true_of(self, routine: Routine, layout: Layout, extent: Ex
   is_only_entered_at_start(routine.flow, layout, extent)
     and only_leaves_for(routine.flow, layout, extent, @exit?.to)
     and @has_real_edges(routine.flow, layout, extent)
-    and if @kind is :loop { @to_start is not none }
+    and if @kind is :loop {
+      @to_start is not none and rules.can_return_to_start(routine.flow, layout, extent)
+    }
 }
 
 spec fn Region.has_real_edges(self, flow: Graph, layout: Layout, extent: Extent) -> Bool {
@@ -139,6 +141,10 @@ fn Survey.add_region(edit self, shape: Shape) {
   var region = @follow_edges(number)
   (region.reads, region.changes) = @effects(number)
   region.kind = kind_of(shape, region.to_start is not none, region.to_middle is not none)
+  if region.to_start is some(edge) {
+    proof rules.closes_a_circle(@routine.flow, @layout, @tree.extents[number], edge.from, edge.to)
+  }
+
   @regions.push(region)
 }
 

@@ -2,7 +2,7 @@
 import graph { Graph }
 import ./layout { Layout }
 import ./tree { Extent }
-import ./walks { can_run, leads_to }
+import ./walks { Walk, can_run, is_walk, leads_to, runs_along, runs_on }
 
 pub spec fn is_in(layout: Layout, extent: Extent, node: u32) -> Bool {
   node < layout.positions.size and extent.start <= layout.positions[node] < extent.end
@@ -36,4 +36,45 @@ pub spec fn is_only_entered_at_start(flow: Graph, layout: Layout, extent: Extent
       }
     }
   }
+}
+
+// Control can get to the region's start, and from there back to it without leaving the region.
+pub spec fn can_return_to_start(flow: Graph, layout: Layout, extent: Extent) -> Bool {
+  layout.nodes.get(extent.start) is some(start) and can_run(flow, start) and any walk: Walk {
+    walk.nodes.size > 1
+      and is_walk(flow, walk.nodes, start, start)
+      and every node in walk.nodes { is_in(layout, extent, node) }
+  }
+}
+
+// Control can only have reached `from` by way of the start, so an edge back there closes a circle.
+pub proof fn closes_a_circle(flow: Graph, layout: Layout, extent: Extent, from: u32, start: u32) {
+  require is_only_entered_at_start(flow, layout, extent), layout.nodes.get(extent.start) == start
+  require can_step(flow, from, start), is_in(layout, extent, from)
+  claim can_return_to_start(flow, layout, extent)
+
+  runs_on(flow, from, start)
+  prove every walk: Walk {
+    if is_walk(flow, walk.nodes, 0, from) { can_return_to_start(flow, layout, extent) }
+  } by {
+    entry = last_entry(layout, extent, walk.nodes)
+    if entry > 0 {
+      runs_along(flow, Walk { nodes: walk.nodes[..entry] }, walk.nodes[entry - 1])
+    }
+
+    prove walk.nodes[entry] == start
+    is_a_circle(flow, layout, extent, Walk { nodes: walk.nodes[entry..] + [start] }, start)
+  }
+}
+
+// The step after which a walk stays in the region.
+spec fn last_entry(layout: Layout, extent: Extent, nodes: [u32]) -> Int {
+  (nodes.find_last_where(node => not is_in(layout, extent, node)) else -1) + 1
+}
+
+proof fn is_a_circle(flow: Graph, layout: Layout, extent: Extent, walk: Walk, start: u32) {
+  require layout.nodes.get(extent.start) == start, can_run(flow, start)
+  require walk.nodes.size > 1, is_walk(flow, walk.nodes, start, start)
+  require every node in walk.nodes { is_in(layout, extent, node) }
+  claim can_return_to_start(flow, layout, extent)
 }

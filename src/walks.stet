@@ -32,7 +32,7 @@ pub proof fn runs_on(flow: Graph, from: u32, to: u32) {
   }
 }
 
-proof fn runs_along(flow: Graph, walk: Walk, to: u32) {
+pub proof fn runs_along(flow: Graph, walk: Walk, to: u32) {
   require is_walk(flow, walk.nodes, 0, to)
   claim can_run(flow, to)
 }

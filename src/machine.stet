@@ -56,7 +56,14 @@ const call_registers = Locations { bits: 0b1111 }
 
 pub fn register(number: Register) -> Locations { Locations { bits: u32(1) << number } }
 
+pub spec fn Locations.has_bit(self, bit: Int) -> Bool {
+  opaque
+  0 <= bit < 32 and ((@bits >> bit) & 1) == 1
+}
+
 pub fn Locations.union(self, other: Locations) -> Locations {
+  claim every bit in 0..32 { result.has_bit(bit) == (@has_bit(bit) or other.has_bit(bit)) }
+
   Locations { bits: @bits | other.bits }
 }
 

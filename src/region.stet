@@ -4,7 +4,9 @@ import ./layout { Layout }
 import ./machine { Locations, nowhere }
 import ./order { has_live_code_first }
 import ./routine { Routine }
-import ./rules { can_step, is_in, is_only_entered_at_start, is_way_out, only_leaves_for }
+import ./rules {
+  are_effects, can_step, is_in, is_only_entered_at_start, is_way_out, only_leaves_for,
+}
 import ./spans { Shape, Span }
 import ./tree { Extent, Part, Tree, boundary }
 import ./walks { leads_to }
@@ -36,6 +38,7 @@ pub data Region {
 pub spec fn Region.is_true_of(self, routine: Routine, layout: Layout, extent: Extent) -> Bool {
   is_only_entered_at_start(routine.flow, layout, extent)
     and only_leaves_for(routine.flow, layout, extent, @exit?.to)
+    and are_effects(routine, layout, extent.start, extent.end, @reads, @changes)
     and @has_real_edges(routine.flow, layout, extent)
     and if @kind is :loop {
       @to_start is not none and rules.can_return_to_start(routine.flow, layout, extent)
@@ -250,8 +253,17 @@ fn Survey.note_edge(self, edit region: Region, extent: Extent, edge: Edge) {
 
 // Returns what a region reads, and what it changes.
 fn Survey.effects(self, number: u32) -> (Locations, Locations) {
+  proved require number == @regions.size and number < @tree.extents.size
+  spec extent = @tree.extents[number]
+  claim are_effects(@routine, @layout, extent.start, extent.end, result.0, result.1)
+
+  parts = @tree.parts(:region(number))
   var reads = nowhere, changes = nowhere
-  for part in @tree.parts(:region(number)) {
+  for index, part in parts {
+    spec done = boundary(@tree.extents[..number], parts, extent.start, index)
+
+    invariant are_effects(@routine, @layout, extent.start, done, reads, changes)
+
     match part {
       :region(inner) => {
         reads = reads.union(@regions[inner].reads)

@@ -1,6 +1,8 @@
 // The rules for a region, in terms of the routine's own instructions and edges.
 import graph { Graph }
 import ./layout { Layout }
+import ./machine { Instruction, Locations }
+import ./routine { Routine }
 import ./tree { Extent }
 import ./walks { Walk, can_run, is_walk, leads_to, runs_along, runs_on }
 
@@ -77,4 +79,26 @@ proof fn is_a_circle(flow: Graph, layout: Layout, extent: Extent, walk: Walk, st
   require walk.nodes.size > 1, is_walk(flow, walk.nodes, start, start)
   require every node in walk.nodes { is_in(layout, extent, node) }
   claim can_return_to_start(flow, layout, extent)
+}
+
+// These are just what the instructions at the positions `start..end` read and change.
+pub spec fn are_effects(
+  routine: Routine,
+  layout: Layout,
+  start: Int,
+  end: Int,
+  reads: Locations,
+  changes: Locations,
+) -> Bool {
+  every bit in 0..32 {
+    reads.has_bit(bit)
+        == (any at in start..end { instruction_at(routine, layout, at).reads().has_bit(bit) })
+      and changes.has_bit(bit)
+        == any at in start..end { instruction_at(routine, layout, at).changes().has_bit(bit) }
+  }
+}
+
+spec fn instruction_at(routine: Routine, layout: Layout, position: Int) -> Instruction {
+  node = layout.nodes.get(position) else return :nop
+  routine.instructions.get(node) else :nop
 }

@@ -1,6 +1,10 @@
 #!/usr/bin/env python3
 """Browses routines of about a million instructions, in the shapes that would show quadratic work or
-deep recursion. An argument sets another size."""
+deep recursion. An argument sets another size.
+
+Each shape has a dialogue: commands, with the answers that follow from the shape. It's given a number
+below HALF, which picks where in the routine it takes place."""
+import functools
 import os
 import random
 import subprocess
@@ -22,8 +26,31 @@ def typical():
         yield f"b{i}: add r4, r4, r5\nc{i}: add r0, r0, 1\nblt r0, r1, a{i}\nout r4\ncall flush"
 
 
+def typical_dialogue(pick):
+    i = min(pick // 5, SIZE // 10 - 1)
+    line, count = 10 * i + 1, SIZE // 10 * 2 + 1
+    yield f"line {line}; find loop", (
+        f"Part {2 * i + 2:,} of {count:,}. Loop at line {line + 1:,}, label a{i}, with 7 instructions "
+        f"in 2 parts. It goes back to its start from line {line + 7:,}. "
+        "Reads r0, r1, r4, r5 and memory. Changes r0, r4 and r5."
+    )
+    yield "find choice", (
+        f"Part 2 of 3. Choice at line {line + 2:,}, with 4 instructions in 3 parts. "
+        "It tests whether r5 is at least 0. Reads r4 and r5. Changes r4."
+    )
+    yield "in; follow", f"Part 3 of 3. Line {line + 5:,}, label b{i}: set r4 to r4 plus r5."
+    yield "back; back; back; ways", f"Way 1: sequence at line {line + 8:,}."
+    yield "top; changes", "Changes r0, r1, r2, r3, r4, r5, memory and output."
+
+
 def straight():
     yield from ("add r1, r1, 1" for _ in range(SIZE))
+
+
+def straight_dialogue(pick):
+    line = 2 * pick + 1
+    yield f"top; part {line:,}", f"Part {line:,} of {SIZE + 1:,}. Line {line:,}: set r1 to r1 plus 1."
+    yield "next", f"Part {line + 1:,} of {SIZE + 1:,}. Line {line + 1:,}: set r1 to r1 plus 1."
 
 
 def nested_choices():
@@ -31,9 +58,31 @@ def nested_choices():
     yield "nop"  # Without this, both ways of the last test would lead to the same place.
 
 
+def nested_choices_dialogue(pick):
+    line = pick + 3
+    yield f"line {line}; where", (
+        f"{line + 1:,} levels down. This is in the choice at line {line:,}. "
+        f"That is in the choice at line {line - 1:,}. That is in the choice at line {line - 2:,}."
+    )
+    yield "follow 2", (
+        f"Part 2 of 2. Choice at line {line + 1:,}, with {SIZE + 1 - line:,} instructions in 2 parts. "
+        "It tests whether r1 equals 0. Reads r1. Changes nothing."
+    )
+    yield "follow", f"Part 2 of 2. Line {SIZE + 2:,}, label end: return."
+
+
 def nested_loops():
     yield from (f"a{i}: nop" for i in range(HALF))
     yield from (f"beq r1, 0, a{i}" for i in reversed(range(HALF)))
+
+
+def nested_loops_dialogue(pick):
+    i = min(pick + 1, HALF - 2)
+    yield f"label a{i - 1}; follow", (
+        f"Part 2 of 2. Loop at line {i + 1:,}, label a{i}, with {2 * (HALF - i):,} instructions in 2 "
+        f"parts. It goes back to its start from line {2 * HALF - i:,}. Reads r1. Changes nothing."
+    )
+    yield "ways", f"Way 1: line {2 * HALF - i + 1:,}."
 
 
 def loops_with_one_start():
@@ -41,18 +90,58 @@ def loops_with_one_start():
     yield from ("beq r1, 0, a" for _ in range(SIZE))
 
 
+def one_start_dialogue(pick):
+    line = pick + 4
+    yield f"line {line + 1}; follow", (
+        f"Part 1 of 2. Loop at line 2, label a, with {line - 1:,} instructions in 2 parts. "
+        f"It goes back to its start from line {line:,}. Reads r1. Changes nothing."
+    )
+    yield "find loop; ways", f"Way 1: line {line:,}."
+
+
 def wide_switch():
     yield "switch r1, " + ", ".join(f"a{i}" for i in range(SIZE))
     yield from (f"a{i}: jump end" for i in range(SIZE))
+
+
+def wide_switch_dialogue(pick):
+    line = 2 * pick + 2
+    yield f"line 1; follow {line - 1}", (
+        f"Part {line:,} of {SIZE + 1:,}. Line {line:,}, label a{line - 2}: go to line {SIZE + 2:,}."
+    )
+    yield f"back; ways {SIZE - 1}", (
+        f"Way {SIZE - 1:,}: if r1 is {SIZE - 2:,}, line {SIZE:,}. "
+        f"Way {SIZE:,}: otherwise, line {SIZE + 1:,}."
+    )
 
 
 def endless_loops():
     yield from (f"beq r1, 0, b{i}\na{i}: jump a{i}\nb{i}:" for i in range(HALF))
 
 
-def random_jumps():
+def endless_loops_dialogue(pick):
+    line = 3 * pick + 2
+    yield f"label a{pick}; out", (
+        f"Part 2 of 3. Loop at line {line:,}, label a{pick}, with 1 instruction. "
+        f"It goes back to its start from line {line:,}. It never ends. Reads nothing. Changes nothing."
+    )
+    yield "follow", "Control goes nowhere from here."
+
+
+@functools.cache
+def random_targets():
     rng = random.Random(1)
-    yield from (f"a{i}: beq r1, 0, a{rng.randrange(SIZE)}" for i in range(SIZE))
+    return [rng.randrange(SIZE) for _ in range(SIZE)]
+
+
+def random_jumps():
+    yield from (f"a{i}: beq r1, 0, a{target}" for i, target in enumerate(random_targets()))
+
+
+def random_jumps_dialogue(pick):
+    yield f"label a{pick}; ways", (
+        f"Way 1: if true, line {random_targets()[pick] + 1:,}. Way 2: otherwise, line {pick + 2:,}."
+    )
 
 
 def unreachable():
@@ -60,17 +149,26 @@ def unreachable():
     yield from straight()
 
 
-# Each shape, and something that its summary has to say.
+def unreachable_dialogue(pick):
+    yield f"line {pick + 2}", (
+        f"Part {pick + 1:,} of {SIZE + 1:,}, in unreachable code. Line {pick + 2:,}: set r1 to r1 plus 1."
+    )
+    yield "top; find unreachable", (
+        f"Part 2 of 2. Unreachable code at line 2, with {SIZE + 1:,} instructions. Reads r1. Changes r1."
+    )
+
+
+# Each shape, its dialogue, and something that its summary has to say.
 SHAPES = [
-    (typical, f"{SIZE // 10:,} loops, {SIZE // 10:,} choices and 0 tangles"),
-    (straight, f"{SIZE + 1:,} instructions, 0 loops, 0 choices and 0 tangles"),
-    (nested_choices, f" 0 loops, {SIZE:,} choices and 0 tangles"),
-    (nested_loops, f"{HALF:,} loops, 0 choices and 0 tangles"),
-    (loops_with_one_start, f"{SIZE:,} loops, 0 choices and 0 tangles"),
-    (wide_switch, " 0 loops, 1 choice and 0 tangles"),
-    (endless_loops, f"{HALF:,} loops, {HALF:,} choices and 0 tangles"),
-    (random_jumps, "and 1 tangle."),
-    (unreachable, f"{SIZE + 1:,} instructions can never run"),
+    (typical, typical_dialogue, f"{SIZE // 10:,} loops, {SIZE // 10:,} choices and 0 tangles"),
+    (straight, straight_dialogue, f"{SIZE + 1:,} instructions, 0 loops, 0 choices and 0 tangles"),
+    (nested_choices, nested_choices_dialogue, f" 0 loops, {SIZE:,} choices and 0 tangles"),
+    (nested_loops, nested_loops_dialogue, f"{HALF:,} loops, 0 choices and 0 tangles"),
+    (loops_with_one_start, one_start_dialogue, f"{SIZE:,} loops, 0 choices and 0 tangles"),
+    (wide_switch, wide_switch_dialogue, " 0 loops, 1 choice and 0 tangles"),
+    (endless_loops, endless_loops_dialogue, f"{HALF:,} loops, {HALF:,} choices and 0 tangles"),
+    (random_jumps, random_jumps_dialogue, "and 1 tangle."),
+    (unreachable, unreachable_dialogue, f"{SIZE + 1:,} instructions can never run"),
 ]
 
 QUESTIONS = ["here", "where", "parts", "ways", "reads", "changes", "summary", "help"]
@@ -80,7 +178,7 @@ MOVES = [
 ]
 
 
-def browse(shape, expected):
+def browse(shape, dialogue, expected):
     with open("listing", "w") as listing:
         listing.write("\n".join(shape()) + "\nend: ret\n")
 
@@ -100,6 +198,11 @@ def browse(shape, expected):
 
         summary, _ = ask("summary")
         assert expected in summary, summary
+        for pick in [0, HALF - 1] + random.Random(2).sample(range(HALF), ROUNDS):
+            for typed, expected_answer in dialogue(pick):
+                answers = [ask(command)[0] for command in typed.split("; ")]
+                assert answers[-1] == expected_answer + "\n", (typed, answers, expected_answer)
+
         commands = [command for move in MOVES for command in [move] + QUESTIONS]
         rounds = [[ask(command)[1] for command in commands] for _ in range(ROUNDS)]
 
@@ -109,5 +212,5 @@ def browse(shape, expected):
     assert opening < MAX_SECONDS_TO_OPEN and slowest < MAX_MEDIAN_SECONDS_TO_ANSWER
 
 
-for shape, expected in SHAPES:
-    browse(shape, expected)
+for shape, dialogue, expected in SHAPES:
+    browse(shape, dialogue, expected)

@@ -7,6 +7,7 @@ below HALF, which picks where in the routine it takes place."""
 import functools
 import os
 import random
+import statistics
 import subprocess
 import sys
 import time
@@ -18,6 +19,11 @@ ROUNDS = 50
 # These leave room for a slow, busy machine.
 MAX_SECONDS_TO_OPEN = 30
 MAX_MEDIAN_SECONDS_TO_ANSWER = 0.02
+
+# One pass over a million items would get under that limit. So each command's best time, which load
+# hardly affects, is also compared with the usual command's.
+MAX_TIMES_USUAL = 5
+SLACK_SECONDS = 0.0001
 
 
 def typical():
@@ -210,6 +216,10 @@ def browse(shape, dialogue, expected):
     print(f"{shape.__name__}: opens in {opening:.2f} s, slowest command {slowest * 1000:.3f} ms")
     assert tool.returncode == 0
     assert opening < MAX_SECONDS_TO_OPEN and slowest < MAX_MEDIAN_SECONDS_TO_ANSWER
+    best_times = [min(times) for times in zip(*rounds)]
+    usual = statistics.median(best_times)
+    for command, best in zip(commands, best_times):
+        assert best < MAX_TIMES_USUAL * usual + SLACK_SECONDS, (command, best, usual)
 
 
 for shape, dialogue, expected in SHAPES:

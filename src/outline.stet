@@ -42,6 +42,7 @@ pub fn Outline.new(take routine: Routine) -> Outline {
 
   ordered = reading_order(routine.flow)
   found = spans.find(ordered)
+  layout = take ordered.layout  // The rest of the order is freed here, before memory peaks.
   count = routine.instructions.size
   var tree = Tree(count)
   for span in found { _ = tree.wrap(Extent { start: span.start, end: span.end }) }
@@ -49,8 +50,8 @@ pub fn Outline.new(take routine: Routine) -> Outline {
   if top.start != 0 or top.end != count { panic("the last region is the whole routine") }
 
   ranks = finishing_ranks(routine.flow)
-  regions = survey(routine, ordered.layout, tree, found, ranks)
-  var outline = Outline { routine, tree, regions, layout: ordered.layout }
+  regions = survey(routine, layout, tree, found, ranks)
+  var outline = Outline { routine, tree, regions, layout }
   outline.mark_exit_paths(ranks)
   outline.index_regions()
   outline

@@ -33,6 +33,7 @@ fn can_return(flow: [List<Int>], start: Int, avoided: Nodes = Nodes()) -> Bool {
 fn check_kind(outline: Outline, flow: [List<Int>], number: u32) {
   parts = outline.tree.parts(:region(number))
   between = flow_between(outline, flow, parts)
+  check_order(outline, parts, between)
   later = List.filled_by(parts.size - 1, at => at + 1)
   is_in_line = later.all(at => {
     before = outline.members(parts[at - 1])
@@ -56,6 +57,20 @@ fn check_kind(outline: Outline, flow: [List<Int>], number: u32) {
   }
 
   expect outline.regions[number].exit_path_count == parts.count(part => outline.is_on_way_out(part))
+}
+
+// A part comes after all those that control can't reach it without. Parts that share the last of
+// those are alternatives, and all but one of them come in the listing's order.
+fn check_order(outline: Outline, parts: [Part], between: [List<Int>]) {
+  reached_without = List.filled_by(parts.size, at => model.reached(between, 0, only(at)))
+  var alternatives = List.filled(parts.size, List<u32>())
+  for at in 1..parts.size {
+    expect reached_without[at + 1..].all(nodes => nodes.has(at))
+    needed = reached_without[..at].find_last_where(nodes => not nodes.has(at)) else 0
+    alternatives[needed].push(outline.start_of(parts[at]))
+  }
+
+  expect alternatives.all(starts => starts.is_empty() or starts[..starts.size - 1].is_sorted())
 }
 
 fn check_effects(outline: Outline, part: Part) {
@@ -140,6 +155,11 @@ test sketch_of {
   "beq r1 0 b / a: nop / b: beq r2 0 a / ret"   => "sequence(tangle(1 2 3) 4)"
   "a: in r1 / beq r1 0 a / out r1 / jump a"     => "loop(1 choice(2 sequence(3 4)))"
   "ret / a: nop / jump a"                       => "routine(1 unreachable(2 3))"
+}
+
+test "alternatives come in the listing's order, but the one that leaves the most regions is last" {
+  expect sketch_of("switch r1 c a b / a: ret / b: ret / c: ret") == "choice(1 2 3 4)"
+  expect sketch_of("a: beq r1 0 b / ret / b: jump a") == "sequence(loop(1 3) 2)"
 }
 
 test "a jump to an earlier line doesn't make a loop" {

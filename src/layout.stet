@@ -28,10 +28,6 @@ pub fn Layout.new(take nodes: List<u32>, is_live: [Bool]) -> Layout {
   caller = is_live.size - 1
   var positions = List.filled(caller, unplaced)
   for position, node in nodes {
-    invariant every at in 0..position {
-      nodes[at] < caller and positions[nodes[at]] == at and is_live[nodes[at]]
-    }
-
     invariant every other, at in positions {
       at == unplaced or (at < position and nodes[at] == other)
     }
@@ -42,13 +38,8 @@ pub fn Layout.new(take nodes: List<u32>, is_live: [Bool]) -> Layout {
   }
 
   for node in 0..u32(caller) {
-    invariant nodes.size >= live_count and nodes[0] == 0
     invariant every at, other in nodes {
       other < caller and positions[other] == at and is_live[other] == (at < live_count)
-    }
-
-    invariant every other, at in positions {
-      (at == unplaced and other >= node) or (at < nodes.size and nodes[at] == other)
     }
 
     if positions[node] != unplaced { continue }

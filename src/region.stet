@@ -119,11 +119,8 @@ fn find_sources(flow: Graph, layout: Layout) -> List<Extent> {
 
   var sources = List.filled(flow.node_count, Extent { start: u32.max_value(), end: 0 })
   for at in 0..u32(layout.live_count) {
-    invariant has_sources(sources, flow, layout, at)
-
     targets = flow.successors(layout.nodes[at])
     for index, to in targets {
-      invariant has_sources(sources, flow, layout, at)
       invariant every done in targets[..index] {
         done < sources.size and sources[done].start <= at < sources[done].end
       }

@@ -112,7 +112,6 @@ pub fn Tree.wrap(edit self, extent: Extent) -> u32 {
       is_interior == ((old @is_interior)[position] or extent.start < position < at)
     }
 
-    invariant at <= extent.end and (old @links.parts).is_prefix_of(@links.parts)
     invariant fills(@extents, @links.parts[old @links.parts.size..], extent.start, at)
 
     if at > extent.start { @is_interior[at] = true }

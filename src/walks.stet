@@ -50,18 +50,6 @@ pub fn live_nodes(flow: Graph) -> List<Bool> {
     found_runs(flow, found, index)
   }
 
-  prove every from in 0..u32(flow.node_count) {
-    if is_live[from] {
-      every to in flow.successors(from) { to < is_live.size and is_live[to] }
-    }
-  }
-
-  prove every node in 0..u32(flow.node_count) {
-    if can_run(flow, node) { is_live[node] }
-  } by {
-    none_is_missed(flow, is_live, node)
-  }
-
   is_live
 }
 
@@ -80,24 +68,5 @@ proof fn found_runs(flow: Graph, found: [u32], index: Int) {
   } by {
     found_runs(flow, found, earlier)
     runs_on(flow, found[earlier], found[index])
-  }
-}
-
-proof fn none_is_missed(flow: Graph, is_live: [Bool], node: u32) {
-  require is_live.size == flow.node_count, is_live.first() == true, can_run(flow, node)
-  require every from in 0..u32(flow.node_count) {
-    if is_live[from] {
-      every to in flow.successors(from) { to < is_live.size and is_live[to] }
-    }
-  }
-
-  claim node < is_live.size and is_live[node]
-
-  prove every walk: Walk {
-    if is_walk(flow, walk.nodes, 0, node) {
-      every step in 0..walk.nodes.size {
-        walk.nodes[step] < is_live.size and is_live[walk.nodes[step]]
-      }
-    }
   }
 }

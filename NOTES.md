@@ -20,6 +20,8 @@
 - `next`, `previous` and `find` don't wrap around.
 - A lone instruction that doesn't loop is a part of the region around it, and not a region.
 - A branch whose two ways lead to the same instruction isn't a choice.
+- A choice's count of tests covers only its own parts, and not the regions inside it. Every branch counts, even one that decides nothing, and so does a switch with more than one label.
+- A loop or a tangle names one jump that closes a circle of its own parts, though there may be more.
 - A region's first part is its start, and a sequence's parts come in the order that they run. Other alternatives come in the listing's order, except that the one which leaves the most regions is last.
 - `line` on a blank line, a comment or a lone label goes to the next instruction.
 - A description names up to four registers, and counts them if there are more. `reads` and `changes` name them all.

@@ -75,18 +75,29 @@ It has the registers r0 to r15, memory, an input and an output. A listing has an
 
 ## What's proved and what's tested
 
-These are proved:
+The proofs start from the instructions and jumps that were read from the listing, and suppose that every test may go either way. They don't rule out a crash.
 
-- Regions never partly overlap, and an instruction that's in any region has exactly one innermost region. The proof relies on a check, made on every run, that each new region fits around the earlier ones. That the top region holds every instruction, and that the parts you hear fill their region, is only tested.
-- Every region that's classed as a loop holds an instruction that leads straight to its start. That control can get from the start to that instruction is only tested.
+The search for regions isn't proved. Its result is checked on every run, before the first answer, and the program stops if a check fails. The checks are that the reading order has each reachable instruction once and no other, that each region fits around the earlier ones, that the last is the whole routine, and that a region's own parts have no second way in or out. Given those checks, these are proved:
+
+- Every instruction has exactly one position in the outline, is in the top region, and has exactly one innermost region.
+- Regions never partly overlap, and a region's parts fill it with no gap or overlap.
+- Control enters a region only at its start. Whenever it leaves, it goes to the one way out that's recorded, and a way out is recorded only if control can take it.
+- A region is classed as a loop only if control can get from the routine's start to the region's start, and from there back to it without leaving the region.
+- What's recorded as a region's reads and changes is just what its instructions read and change.
+
+These are proved with no such check:
+
 - Back restores the position before the latest move, and can then undo the move before that. Questions change neither the position nor the history.
+- Whenever a move or back changes your position, the answer is the description that `here` gives of the new one. So after a move, back says just what `here` said before it.
 
 These are only tested:
 
-- The regions are those of a slow model that tries every way in and out. They have one way in, at most one way out, the right kind, and the right reads and changes. The tests cover every flow graph of up to four instructions with one or two targets each, and random larger ones.
-- Listings are read correctly, moves go to the right place, and each answer is one short line of words.
-- Speed. A typical routine of a million instructions opens in about 0.3 seconds, and one that's all random jumps in about 2. Each command then takes well under a millisecond, even a million levels deep. Memory, measured by hand, is up to about 230 bytes for each instruction.
+- The checks never fail, and the regions are those of a slow model that tries every way in and out. The tests cover every flow graph of up to four instructions with one or two targets each, and random ones of up to 300.
+- Each region has the right kind, so no loop is missed, and the right parts are said to be on a loop's way out. The order of parts is tested too, though only a few examples show which alternative is last. These tests go up to 800 instructions.
+- The answers. From every place in random listings of up to 500 instructions, each move and question is compared with a slow search. A region's lines, counts, reads and changes are checked against the listing, and so is the circle that a loop or a tangle names. Each answer is one short line of words.
+- Reading a listing or a command, what a single instruction reads and changes, how it's spoken, and printing the answers.
+- Size and speed. Nine shapes of routine, of a million instructions each, are browsed in the built program, and whole answers are checked at about 50 places in each. A typical one opens in about 0.3 seconds, and one that's all random jumps in about 2. Each command then takes well under a millisecond, even a million levels deep. Memory, measured by hand, is up to about 260 bytes for each instruction.
 
 ## The code
 
-In src/, routine.stet reads the listing, order.stet and spans.stet find the regions, tree.stet nests them, and outline.stet classifies them. command.stet, browser.stet and speech.stet hold the conversation.
+In src/, routine.stet reads the listing, walks.stet finds the code that can run, order.stet and layout.stet put it in reading order, spans.stet finds the regions, tree.stet nests them, and region.stet checks and classifies them. rules.stet defines what's proved of a region, and outline.stet holds the result. command.stet, browser.stet and speech.stet hold the conversation.

@@ -25,6 +25,7 @@ pub type Outline {
     and top.start == 0
     and top.end == @routine.instructions.size
   claim @regions.size == @tree.extents.size
+  // Every region keeps the rules on ways in and out, loops, reads and changes.
   claim every number, region in @regions {
     region.is_true_of(@routine, @layout, @tree.extents[number])
   }

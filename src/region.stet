@@ -34,7 +34,8 @@ pub data Region {
   to_middle: Edge? = none,   // An edge that closes a circle of its parts, and avoids its start.
 }
 
-// What holds of every region.
+// A region has one way in and one way out, and reads and changes just what its instructions do.
+// Control can take each edge that it names, and can really return to its start if it's a loop.
 pub spec fn Region.is_true_of(self, routine: Routine, layout: Layout, extent: Extent) -> Bool {
   is_only_entered_at_start(routine.flow, layout, extent)
     and only_leaves_for(routine.flow, layout, extent, @exit?.to)

@@ -53,6 +53,7 @@ pub fn live_nodes(flow: Graph) -> List<Bool> {
   is_live
 }
 
+// Each node that a search finds is its start or follows an earlier one, so all of them can run.
 proof fn found_runs(flow: Graph, found: [u32], index: Int) {
   require 0 <= index < found.size
   require every at in 0..found.size {

@@ -165,3 +165,13 @@ test "alternatives come in the listing's order, but the one that leaves the most
 test "a jump to an earlier line doesn't make a loop" {
   expect sketch_of("jump b / a: ret / b: jump a") == "sequence(1 3 2)"
 }
+
+test "a choice at the start of an endless loop is a region" {
+  expect sketch_of("a: beq r1 0 b / out 1 / jump c / b: out 2 / c: in r1 / jump a")
+    == "loop(choice(1 sequence(2 3) 4) sequence(5 6))"
+}
+
+test "a tangle at the start of an endless loop doesn't hide the loop" {
+  expect sketch_of("a: beq r1 0 c / b: nop / c: beq r2 0 b / in r1 / jump a")
+    == "loop(tangle(1 2 3) sequence(4 5))"
+}

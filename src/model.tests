@@ -49,25 +49,42 @@ pub fn entries(flow: [List<Int>], live: Nodes, nodes: Nodes) -> Nodes {
   both(entered, nodes)
 }
 
-// Lets each endless loop return from its first entry, as NOTES.md says.
-fn with_endless_loops_ended(flow: [List<Int>], live: Nodes) -> List<List<Int>> {
+// Returns the first entry of each loop that control can't leave.
+fn endless_starts(flow: [List<Int>]) -> List<Int> {
   onward = List.filled_by(flow.size + 1, node => reached(flow, node))
-  List.filled_by(flow.size, node => {
-    is_endless = onward[node].iter().all(other => onward[other].has(node))
-    if is_endless and entries(flow, live, onward[node]).first_from(0) == node {
-      flow[node] + [flow.size]
-    } else {
-      copy flow[node]
-    }
+  List.filled_by(flow.size, node => node).filter(node => {
+    onward[node].iter().all(other => onward[other].has(node))
+      and entries(flow, onward[0], onward[node]).first_from(0) == node
   })
 }
 
-// Returns every region's instructions, sorted.
-pub fn regions(routine_flow: [List<Int>]) -> List<List<Size>> {
-  size = routine_flow.size
+// Returns every region's instructions, sorted. As NOTES.md says, an endless loop is treated as if
+// it could return just before its start. So a test takes the start's place, and the start moves to
+// the end of the listing.
+pub fn regions(flow: [List<Int>]) -> List<List<Size>> {
+  starts = endless_starts(flow)
+  caller = flow.size + starts.size
+  var ending = flow.map(targets => targets.map(to => if to == flow.size { caller } else { to }))
+  for start in starts {
+    moved_to = ending.size
+    ending.push(copy ending[start])
+    ending[start] = [moved_to, caller]
+  }
+
+  var found = List<List<Size>>()
+  for nodes in regions_if_loops_end(ending) {
+    originals =
+      nodes.map(node => if node < flow.size { node } else { Size(starts[node - flow.size]) })
+    found.push_unique(Nodes.of(originals).list())
+  }
+
+  found.sorted()
+}
+
+fn regions_if_loops_end(flow: [List<Int>]) -> List<List<Size>> {
+  size = flow.size
   whole = all_below(size)
-  live = both(reached(routine_flow, 0), whole)
-  flow = with_endless_loops_ended(routine_flow, live)
+  live = both(reached(flow, 0), whole)
   var hammocks = List<Nodes>(), plain = Nodes()
   for start in live.iter() {
     if flow[start].all(target => target == flow[start][0]) { plain.add(start) }
@@ -94,5 +111,5 @@ pub fn regions(routine_flow: [List<Int>]) -> List<List<Size>> {
     if is_region { found.push_unique(nodes.list()) }
   }
 
-  found.sorted()
+  found
 }

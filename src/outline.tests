@@ -1,6 +1,6 @@
 import ./machine { nowhere }
 import ./model { Nodes, both, only, without }
-import ./samples { each_flow, nested_flow, random_flow, to_listing }
+import ./samples { each_flow, made_endless, nested_flow, random_flow, to_listing }
 
 fn Outline.members(self, part: Part) -> Nodes {
   if part is :instruction(_) { return only(@start_of(part)) }
@@ -124,6 +124,11 @@ test "the regions of larger routines keep the rules" (seed: u32) {
 test "the regions of hundreds of instructions keep the rules" (seed: u64) {
   set_time_limit(120s)
   check_rules(nested_flow(seed, 200 + Int(seed % 601)))
+}
+
+test "the regions of long endless loops keep the rules" (seed: u64) {
+  set_time_limit(120s)
+  check_rules(made_endless(nested_flow(seed, 10 + Int(seed % 91))))
 }
 
 test "the large samples have many regions, of every kind and deeply nested" {

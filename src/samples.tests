@@ -83,6 +83,14 @@ fn straight_part(flow: [List<Int>], start: Int, end: Int) -> (Int, Int) {
   (from, if flow[end - 1] == [end] { end } else { end - 1 })
 }
 
+// Makes the whole routine an endless loop, which starts again where it returned or jumped to
+// itself.
+pub fn made_endless(flow: [List<Int>]) -> List<List<Int>> {
+  List.filled_by(flow.size, node => {
+    flow[node].map(target => if target == flow.size or flow[node] == [node] { 0 } else { target })
+  })
+}
+
 // Passes on every flow graph of this size whose instructions have one or two targets.
 pub fn each_flow<E>(size: Size, check: fn([List<Int>]) fails E) {
   var choices = List<List<Int>>()

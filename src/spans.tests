@@ -1,6 +1,6 @@
-import ./model
+import ./model { Nodes }
 import ./order { reading_order }
-import ./samples { each_flow, nested_flow, random_flow, to_graph }
+import ./samples { each_flow, nested_flow, made_endless, random_flow, to_graph }
 
 fn found_regions(flow: [List<Int>]) -> List<List<Size>> {
   ordered = reading_order(to_graph(flow))
@@ -28,6 +28,50 @@ test "larger routines have the model's regions" (seed: u32) {
 test "routines of hundreds of instructions have the model's regions" (seed: u64) {
   set_time_limit(120s)
   check_against_model(nested_flow(seed, 200 + Int(seed % 101)))
+}
+
+test "long endless loops have the model's regions" (seed: u64) {
+  set_time_limit(120s)
+  check_against_model(made_endless(nested_flow(seed, 10 + Int(seed % 91))))
+}
+
+// Returns the instructions from this one up to the first place where all its ways meet again, if
+// control enters them only here, doesn't come back here first, and can't be trapped among them.
+fn up_to_meeting(flow: [List<Int>], onward: [Nodes], start: Int) -> Nodes? {
+  candidates = onward[start].iter().filter_map(meeting => {
+    nodes = model.reached(flow, start, model.only(meeting))
+    is_apart = not nodes.has(flow.size)
+      and not model.targets_of(flow, nodes).has(start)
+      and nodes.iter().all(node => onward[node].has(meeting))
+      and model.entries(flow, onward[0], nodes).list() == [start]
+    if is_apart { nodes } else { none }
+  })
+
+  candidates.min_by(nodes => nodes.count())
+}
+
+// Unlike the model, this looks only at the routine's own edges, and adds none for an endless loop.
+fn check_no_choice_is_missed(flow: [List<Int>]) {
+  found = found_regions(flow)
+  onward = List.filled_by(flow.size + 1, node => model.reached(flow, node))
+  for start, targets in flow {
+    if not onward[0].has(start) or targets.all(target => target == targets[0]) { continue }
+    nodes = up_to_meeting(flow, onward, start) else continue
+    expect (flow, start, found.has(nodes.list())) == (flow, start, true)
+  }
+}
+
+test "in every small routine, a test whose ways meet again starts a region" {
+  set_time_limit(120s)
+  for size in 1..=4 { each_flow(size, check_no_choice_is_missed) }
+}
+
+test "a test whose ways meet again starts a region, whether or not the routine ends" (seed: u64) {
+  set_time_limit(120s)
+  for flow in [random_flow(seed), nested_flow(seed, 10 + Int(seed % 91))] {
+    check_no_choice_is_missed(flow)
+    check_no_choice_is_missed(made_endless(flow))
+  }
 }
 
 fn ranges(flow: [List<Int>]) -> Text {

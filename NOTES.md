@@ -3,7 +3,7 @@
 ## Open questions
 - **Does "can really return" take values into account?** We assume not, since that can't be decided in general. Every test may go either way, even `bne r1, r1, top`. Code that no path reaches is never a loop.
 - **What is code that can never run?** It has no way in, so none of the spec's four kinds is true of it. We put all of it in one region that's called "unreachable code". The top of the outline is then just called a "routine", with the live code and the unreachable code as its two parts. Its jumps don't count as ways into other regions.
-- **What is the way out of a loop that never ends?** It has none, and the browser says so. The regions around it are drawn as if the routine could return from the loop's start.
+- **What is the way out of a loop that never ends?** It has none, and the browser says so. Regions are drawn as if the routine could return just before the loop's start.
 - **Is a loop with a second exit a region of its own?** Not if the exits go to different places, as with an early return. Its region then runs on to where they meet. If a test before the loop can also skip into that code, the whole is called a tangle, though the source was structured.
 
 ## Rules that must always hold
@@ -19,6 +19,7 @@
 - A question, a refused move, or a move to where you already are, adds nothing for `back` to undo. The history has no limit.
 - `next`, `previous` and `find` don't wrap around.
 - A lone instruction that doesn't loop is a part of the region around it, and not a region.
+- An endless loop's parts are those that its body would have if it ran once.
 - A branch whose two ways lead to the same instruction isn't a choice.
 - A choice's count of tests covers only its own parts, and not the regions inside it. Every branch counts, even one that decides nothing, and so does a switch with more than one label.
 - A loop or a tangle names one jump that closes a circle of its own parts, though there may be more.

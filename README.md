@@ -93,10 +93,11 @@ These are proved with no such check:
 These are only tested:
 
 - The checks never fail, and the regions are those of a slow model that tries every way in and out. The tests cover every flow graph of up to four instructions with one or two targets each, and random ones of up to 300.
+- Wherever a test's ways meet again, with no other way in and no way back to the test, that stretch is a region, unless it holds an endless loop.
 - Each region has the right kind, so no loop is missed, and the right parts are said to be on a loop's way out. The order of parts is tested too, though only a few examples show which alternative is last. These tests go up to 800 instructions.
 - The answers. From every place in random listings of up to 500 instructions, each move and question is compared with a slow search. A region's lines, counts, reads and changes are checked against the listing, and so is the circle that a loop or a tangle names. Each answer is one short line of words.
 - Reading a listing or a command, what a single instruction reads and changes, how it's spoken, and printing the answers.
-- Size and speed. Nine shapes of routine, of a million instructions each, are browsed in the built program, and whole answers are checked at about 50 places in each. A typical one opens in about 0.3 seconds, and one that's all random jumps in about 2. Each command then takes well under a millisecond, even a million levels deep. Memory, measured by hand, is up to about 260 bytes for each instruction.
+- Size and speed. Nine shapes of routine, of a million instructions each, are browsed in the built program, and whole answers are checked at about 50 places in each. A typical one opens in about 0.3 seconds, and one that's all random jumps in about 2. Each command then takes well under a millisecond, even a million levels deep. Memory, measured by hand, is about 170 bytes for each instruction in a typical routine, and up to about 320.
 
 ## The code
 

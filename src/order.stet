@@ -3,15 +3,26 @@
 // An instruction *dominates* those that control can't reach without passing it. A region is all
 // that its start dominates, less all that its way out dominates. So the order is a walk down the
 // tree of dominators, in which the only child that could lead to such a way out comes last.
+//
+// The search for regions relies on every instruction having a path to the caller. So an endless
+// loop gets a *gate*, a pretend test before its start, which either goes round again or returns. A
+// way out from a real instruction would break up the regions that hold it.
 import graph { Dominators, Graph }
 import ./layout { Layout }
 import ./walks { can_run, live_nodes }
 
 pub data Order {
   layout: Layout,
-  // For each live position, where the range that it dominates ends, if that has just one way out.
+  // The rest go by *places*, which number the live instructions and the gates in reading order.
+  gates: List<u32>,
+  // For each place, where the range that it dominates ends, if that has just one way out.
   single_exit_ends: List<u32?>,
-  flow: Graph,  // The edges of `live_flow`, between positions.
+  flow: Graph,  // The edges of `live_flow`, with the caller last.
+}
+
+// A gate has the same position as its loop's start.
+pub fn Order.position_at(self, place: u32) -> u32 {
+  place - u32(@gates.partition_point(gate => gate < place))
 }
 
 pub spec fn has_live_code_first(layout: Layout, flow: Graph) -> Bool {
@@ -27,17 +38,19 @@ pub fn reading_order(routine_flow: Graph) -> Order {
 
   is_live = live_nodes(routine_flow)
   flow = live_flow(routine_flow, is_live)
-  caller = flow.node_count - 1
+  caller = u32(routine_flow.node_count - 1)
   dominators = flow.dominators(0)
-  subtrees = measure_subtrees(flow, dominators)
+  subtrees = measure_subtrees(flow, dominators, caller)
 
-  var nodes = List<u32>(), single_exit_ends = List<u32?>(), pending: List<u32> = [0]
+  var nodes = List<u32>(), gates = List<u32>(), single_exit_ends = List<u32?>()
+  var places = List.filled(flow.node_count, u32(0)), pending: List<u32> = [0]
   while pending.pop() is some(node) {
+    place = u32(nodes.size)
     subtree = subtrees[node]
-    single_exit_ends.push(
-      if subtree.has_one_exit() { u32(nodes.size) + subtree.size } else { none }
-    )
+    single_exit_ends.push(if subtree.has_one_exit() { place + subtree.size } else { none })
+    places[node] = place
     nodes.push(node)
+    if node > caller { gates.push(place - 1) }  // It's all that its gate directly dominates.
 
     first_child = pending.size
     for child in dominators.tree.successors(node) {
@@ -47,16 +60,19 @@ pub fn reading_order(routine_flow: Graph) -> Order {
     arrange_last_first(edit pending[first_child..], subtrees)
   }
 
-  layout = Layout(nodes, is_live)
-  reordered = Graph.of(layout.nodes, (edit edges, node) => {
-    for target in flow.successors(node) { edges.add(layout.positions[target]) }
+  places[caller] = u32(nodes.size)
+  nodes.push(caller)
+  reordered = Graph.of(nodes, (edit edges, node) => {
+    for target in flow.successors(node) { edges.add(places[target]) }
   })
 
-  Order { layout, single_exit_ends, flow: reordered }
+  nodes.retain(node => node < caller)
+  Order { layout: Layout(nodes, is_live), gates, single_exit_ends, flow: reordered }
 }
 
-// Drops the edges of code that can't run, and adds one to the caller from the start of each endless
-// loop. The search for regions relies on every instruction having a path to the caller.
+// Drops the edges of code that can't run, and adds the gates. Each takes over the node of its
+// loop's start, with all the edges that lead there, and the start gets a new node after the
+// caller's.
 fn live_flow(flow: Graph, is_live: [Bool]) -> Graph {
   caller = flow.node_count - 1
   components = flow.strongly_connected_components()
@@ -73,12 +89,25 @@ fn live_flow(flow: Graph, is_live: [Bool]) -> Graph {
     }
   }
 
-  Graph.filled_by(flow.node_count, (edit edges, node) => {
-    if node == caller or not is_live[node] { return }
-    for target in flow.successors(node) { edges.add(target) }
-    component = components.labels[node]
-    if not has_exit[component] and first_entry[component] == node { edges.add(caller) }
-  })
+  var gated = Graph.new(), endless_starts = List<u32>()
+  for node, component in components.labels {
+    if node < caller and not has_exit[component] and first_entry[component] == node {
+      gated.add(flow.node_count + endless_starts.size)
+      gated.add(caller)
+      endless_starts.push(u32(node))
+    } else if is_live[node] {
+      for target in flow.successors(node) { gated.add(target) }
+    }
+
+    gated.end_node()
+  }
+
+  for start in endless_starts {
+    for target in flow.successors(start) { gated.add(target) }
+    gated.end_node()
+  }
+
+  gated
 }
 
 // An edge's target, packed so that an edge is smaller if it leaves more levels of the tree.
@@ -109,8 +138,7 @@ fn Subtree.note(edit self, edge: Escape) {
 // The farthest edge always leaves, on the path to the caller.
 fn Subtree.has_one_exit(self) -> Bool { @next_farthest >= escape(0, @depth, true) }
 
-fn measure_subtrees(flow: Graph, dominators: Dominators) -> List<Subtree> {
-  caller = flow.node_count - 1
+fn measure_subtrees(flow: Graph, dominators: Dominators, caller: u32) -> List<Subtree> {
   var subtrees = List.filled(flow.node_count, Subtree {})
   var parents_first = List<u32>(), pending: List<(u32, u32)> = [(0, 1)]
   while pending.pop() is some((node, depth)) {

@@ -24,8 +24,8 @@ test "a loop's last test has two ways out" {
   expect reading_order(to_graph([[1], [0, 2], [3]])).single_exit_ends == [3, none, 3]
 }
 
-test "only an endless loop gets an edge to the caller, and dead code loses its edges" {
+test "only an endless loop gets a gate that leads to the caller, and dead code loses its edges" {
   whole = to_graph([[0, 1], [3], [3], [2], [4]])
   flow = live_flow(whole, live_nodes(whole))
-  expect "{flow.to_lists()}" == "[[0, 1], [3], [3], [2, 5], [], []]"
+  expect "{flow.to_lists()}" == "[[0, 1], [3], [3], [6, 5], [], [], [2]]"
 }

@@ -11,7 +11,7 @@ pub data Span { start: u32, end: u32, shape: Shape }
 
 // Returns the regions by where they end, inner ones first. The last is the whole routine.
 pub fn find(order: Order) -> List<Span> {
-  var spans = join_sequences(find_primes(order))
+  var spans = without_gates(order, join_sequences(find_primes(order)))
   live_count = u32(order.layout.live_count)
   count = u32(order.layout.nodes.size - 1)
   if live_count < count {
@@ -24,6 +24,19 @@ pub fn find(order: Order) -> List<Span> {
   spans
 }
 
+// The search goes by the order's places, and this turns them into positions. An endless loop is
+// then the same range as its body, so it takes over the body's parts.
+fn without_gates(order: Order, spans: [Span]) -> List<Span> {
+  var kept = List<Span>()
+  for span in spans {
+    (start, end) = (order.position_at(span.start), order.position_at(span.end))
+    if kept.last() is some(body) and body.start == start and body.end == end { _ = kept.pop() }
+    kept.push(Span { start, end, shape: span.shape })
+  }
+
+  kept
+}
+
 data Prime {
   start: u32,
   end: u32,
@@ -32,20 +45,20 @@ data Prime {
   has_next: Bool = false,
 }
 
-// A position that could still start a hammock whose way out comes right after it. Because of the
+// A place that could still start a hammock whose way out comes right after it. Because of the
 // edges between here and the next candidate, that hammock can't end before `least_end`.
 data Candidate { start: u32, least_end: u32 }
 
 type Primes {
   found: List<Prime> = [],
-  longest_from: List<u32>,  // Where the longest prime so far from each position ends, or 0.
-  leading_to: List<u32?>,   // The prime that dominates each position and leaves for it.
+  longest_from: List<u32>,  // Where the longest prime so far from each place ends, or 0.
+  leading_to: List<u32?>,   // The prime that dominates each place and leaves for it.
 }
 
 // A hammock either is all that its start dominates, which the order has noted, or ends at an
 // instruction that its start dominates. Of those that end at one place, only the shortest is prime.
 fn find_primes(order: Order) -> List<Prime> {
-  count = order.layout.live_count
+  count = order.single_exit_ends.size
   sources = order.flow.reversed()
   var primes = Primes { longest_from: List.filled(count, 0), leading_to: List.filled(count, none) }
   var subtrees = List<u32>(), candidates = List<Candidate>()
@@ -67,7 +80,7 @@ fn find_primes(order: Order) -> List<Prime> {
     (first_source, _) = extremes(sources.successors(end))
     var nearest = Candidate { start: at, least_end: last_target }
     while nearest.start > min(first_target, first_source) {
-      outer = candidates.pop() else panic("position 0 is always a candidate")
+      outer = candidates.pop() else panic("place 0 is always a candidate")
       (_, last_source) = extremes(sources.successors(nearest.start))
       least_end = max(outer.least_end, max(nearest.least_end, last_source + 1))
       nearest = Candidate { start: outer.start, least_end }
@@ -83,7 +96,7 @@ fn find_primes(order: Order) -> List<Prime> {
   primes.found
 }
 
-// `sources` are the positions that have an edge to `start`.
+// `sources` are the places that have an edge to `start`.
 fn Primes.add(edit self, start: u32, end: u32, sources: [u32]) {
   var prime = Prime { start, end, is_plain: end == start + 1 and not sources.has(start) }
 
@@ -98,11 +111,11 @@ fn Primes.add(edit self, start: u32, end: u32, sources: [u32]) {
   @found.push(prime)
 }
 
-fn extremes(positions: [u32]) -> (u32, u32) {
-  var least = positions[0], greatest = positions[0]
-  for position in positions {
-    least = min(least, position)
-    greatest = max(greatest, position)
+fn extremes(places: [u32]) -> (u32, u32) {
+  var least = places[0], greatest = places[0]
+  for place in places {
+    least = min(least, place)
+    greatest = max(greatest, place)
   }
 
   (least, greatest)

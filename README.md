@@ -23,7 +23,7 @@ There is no prompt. In this session, the short lines are the typed ones.
     back
     Part 1 of 2. Line 11, label check: if r0 is less than r1, go to line 5.
 
-It exits with 1 for a mistake in the listing, and with 2 for a wrong command line or a file that can't be read or is over 2 GB.
+It exits with 1 for a mistake in the listing, and with 2 for a wrong command line or a file that can't be read or is over 2 GB. It exits with 101 if its answers can't be written.
 
 ## Regions
 
@@ -33,6 +33,8 @@ A region's parts are smaller regions and single instructions. Its kind says how 
 - In a choice, tests pick a path through them, and none runs twice.
 - In a loop, control can return to the start, and every circle through the parts passes the start.
 - In a tangle, control can circle without passing the start.
+
+A loop in the source isn't always a loop here. One with an early return may be part of a tangle, and one that shares an endless loop's start is part of that loop. NOTES.md has the details.
 
 Code that no path reaches is set apart as unreachable code. A region reads and changes whatever any of its instructions does.
 
@@ -75,7 +77,7 @@ It has the registers r0 to r15, memory, an input and an output. A listing has an
 
 ## What's proved and what's tested
 
-The proofs start from the instructions and jumps that were read from the listing, and suppose that every test may go either way. They don't rule out a crash.
+The proofs start from the instructions and jumps that were read from the listing, and suppose that every test may go either way. They don't rule out a crash. Nor do they show that every region is found, or that a sequence, a choice or a tangle is rightly named.
 
 The search for regions isn't proved. Its result is checked on every run, before the first answer, and the program stops if a check fails. The checks are that the reading order has each reachable instruction once and no other, that each region fits around the earlier ones, that the last is the whole routine, and that a region's own parts have no second way in or out. Given those checks, these are proved:
 
@@ -93,8 +95,8 @@ These are proved with no such check:
 These are only tested:
 
 - The checks never fail, and the regions are those of a slow model that tries every way in and out. The tests cover every flow graph of up to four instructions with one or two targets each, and random ones of up to 300.
-- Wherever a test's ways meet again, with no other way in and no way back to the test, that stretch is a region, unless it holds an endless loop.
-- Each region has the right kind, so no loop is missed, and the right parts are said to be on a loop's way out. The order of parts is tested too, though only a few examples show which alternative is last. These tests go up to 800 instructions.
+- No choice is missed. The code from a test to where its ways meet again is a region, if it has no other way in, no jump back to the test and no endless loop inside.
+- Each region has the right kind, and the right parts are said to be on a loop's way out. The order of parts is tested too, though only a few examples show which alternative is last. These tests go up to 800 instructions.
 - The answers. From every place in random listings of up to 500 instructions, each move and question is compared with a slow search. A region's lines, counts, reads and changes are checked against the listing, and so is the circle that a loop or a tangle names. Each answer is one short line of words.
 - Reading a listing or a command, what a single instruction reads and changes, how it's spoken, and printing the answers.
 - Size and speed. Nine shapes of routine, of a million instructions each, are browsed in the built program, and whole answers are checked at about 50 places in each. A typical one opens in about 0.3 seconds, and one that's all random jumps in about 2. Each command then takes well under a millisecond, even a million levels deep. Memory, measured by hand, is about 170 bytes for each instruction in a typical routine, and up to about 320.

@@ -58,6 +58,16 @@ test "finds the next region of a kind" {
   expect in_totals("2; in; find loop") == "There is no loop further on."
 }
 
+test "finds unreachable code by the name that it's spoken by" {
+  outline = outline_of("ret 0 / out 1 / ret")
+  found = "Part 2 of 2. Unreachable code at line 2, with 2 instructions. Reads nothing. "
+    + "Changes output."
+  find = each("find unreachable", "find unreachable code", "FIND  Unreachable Code")
+  expect last_answer(outline, find) == found
+  expect last_answer(outline, "{find}; {find}") == "There is no unreachable code further on."
+  expect last_answer(outline, "{find}; {find}; back") == last_answer(outline, "here")
+}
+
 test "follows control to the largest part that it enters" {
   expect in_totals("line 4; follow") == in_totals("2")
   expect in_totals("line 10; follow") == in_totals("line 11")

@@ -194,6 +194,17 @@ test "from every place, each move lands where a slow search says" (seed: u64) {
   }
 }
 
+test "find takes whatever a description calls a region, just as it's heard" (seed: u64) {
+  set_time_limit(120s)
+  tour = Tour(seed)
+  for here, stop in tour.stops {
+    kind = stop.kind else continue
+    (opening, _) = whole_answer(tour, here, "here").cut_text(" at line ")
+    heard = opening.cut_text(". ").1 else panic("the region's place comes first")
+    expect (heard, command.parse("find {heard}")) == (heard, Command.go(:find(kind)))
+  }
+}
+
 test "every line and label leads to its instruction" (seed: u64) {
   set_time_limit(120s)
   tour = Tour(seed)

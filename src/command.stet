@@ -78,6 +78,11 @@ fn parse_pair(verb: Str, argument: Str) -> Command? {
 // Answers put commas in large numbers, so a number may be typed that way too.
 fn parse_number(word: Str) -> Int? { word.replace(",", "").parse_digits(10) }
 
+test "find takes every kind by its spoken name" {
+  kind = each(Kind.all)
+  expect parse("find {kind.noun}") == Command.go(:find(kind))
+}
+
 test parse {
   "Label Top"                 => Command.go(:label("Top"))
   "find Loop"                 => Command.go(:find(:loop))

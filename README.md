@@ -47,7 +47,7 @@ To move:
 - `part 3`, or just `3`, enters the region at that part.
 - `top` or `t` goes to the whole routine.
 - `line 12` and `label done` go to an instruction.
-- `find loop` goes to the next loop, inside this region or after it. It also takes `choice`, `tangle`, `sequence` or `unreachable`.
+- `find loop` goes to the next loop, inside this region or after it. It also takes `choice`, `tangle`, `sequence`, and `unreachable code` or just `unreachable`.
 - `follow` or `f` goes where control goes from here. `follow 2` takes the second way.
 - `back` or `b` undoes a move, as often as you like.
 

@@ -35,6 +35,7 @@ pub fn parse(line: [u8]) -> Command? {
   match words {
     [] => :ask(:here)
     [verb] => parse_word(verb.lower_ascii())
+    [verb, ..] if verb.lower_ascii() == "find" => :go(:find(try parse_kind(words[1..])))
     [verb, argument] => parse_pair(verb.lower_ascii(), argument)
     else => none
   }
@@ -69,10 +70,15 @@ fn parse_pair(verb: Str, argument: Str) -> Command? {
     "ways" => :ask(:ways(try parse_number(argument)))
     "line" => :go(:line(try parse_number(argument)))
     "label" => :go(:label(argument))
-    "find" => :go(:find(try Kind.from_name(argument.lower_ascii())))
     "follow" | "f" => :go(:follow(try parse_number(argument)))
     else => none
   }
+}
+
+// A kind may be typed as it's spoken, or by its one-word name.
+fn parse_kind(words: [Str]) -> Kind? {
+  typed = words.join(" ").lower_ascii()
+  Kind.all.first_where(kind => typed == kind.noun or typed == kind.name)
 }
 
 // Answers put commas in large numbers, so a number may be typed that way too.
@@ -87,6 +93,9 @@ test parse {
   "Label Top"                 => Command.go(:label("Top"))
   "find Loop"                 => Command.go(:find(:loop))
   "find knot"                 => none
+  "find"                      => none
+  "find loop code"            => none
+  "find unreachable code now" => none
   " NEXT\t"                   => Command.go(:next)
   "b"                         => Command.back
   ""                          => Command.ask(:here)

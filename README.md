@@ -57,6 +57,7 @@ To ask:
 - `where` or `w` names the regions around you.
 - `parts` lists the parts, and `ways` lists where control can go. Each says five at a time, and `parts 6` or `ways 6` goes on from the sixth.
 - `reads` or `r`, and `changes` or `c`, give those lists in full.
+- `name` says the label here and the name that a call calls, in full. Descriptions cut them at 40 characters.
 - `summary` or `s` counts the routine's instructions, loops, choices and tangles.
 - `help` lists the commands, and `quit` or `q` ends the session.
 
@@ -97,7 +98,7 @@ These are only tested:
 - The checks never fail, and the regions are those of a slow model that tries every way in and out. The tests cover every flow graph of up to four instructions with one or two targets each, and random ones of up to 300.
 - No choice is missed. The code from a test to where its ways meet again is a region, if it has no other way in, no jump back to the test and no endless loop inside.
 - Each region has the right kind, and the right parts are said to be on a loop's way out. The order of parts is tested too, though only a few examples show which alternative is last. These tests go up to 800 instructions.
-- The answers. From every place in random listings of up to 500 instructions, each move and question is compared with a slow search. A region's lines, counts, reads and changes are checked against the listing, and so is the circle that a loop or a tangle names. Each answer is one short line of words.
+- The answers. From every place in random listings of up to 500 instructions, each move and question is compared with a slow search. A region's lines, counts, reads and changes are checked against the listing, and so is the circle that a loop or a tangle names. Each answer is one line of words, which is short unless it gives a long name in full.
 - Reading a listing or a command, what a single instruction reads and changes, how it's spoken, and printing the answers.
 - Size and speed. Nine shapes of routine, of a million instructions each, are browsed in the built program, and whole answers are checked at about 50 places in each. A typical one opens in about 0.3 seconds, and one that's all random jumps in about 2. Each command then takes well under a millisecond, even a million levels deep. Memory, measured by hand, is about 170 bytes for each instruction in a typical routine, and up to about 320.
 

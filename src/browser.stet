@@ -112,6 +112,7 @@ fn answer(outline: Outline, here: Part, question: Question) -> Text {
     :ways(first) => speech.ways(outline, here, first)
     :reads => "Reads {speech.locations(outline.effects(here).0)}."
     :changes => "Changes {speech.locations(outline.effects(here).1)}."
+    :name => speech.full_names(outline, here)
     :summary => speech.summary(outline)
     :help => command.help
   }

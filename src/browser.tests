@@ -98,6 +98,25 @@ test "answers questions" {
     == "Changes r0, r1, r2, r3, r9, memory and output."
 }
 
+test "says names in full" {
+  pool = "_ZN7network9transport10connection4pool"
+  outline = outline_of(
+    "{pool}6refillEv: / also: call {pool}7acquireEv / call {pool}7acquireEi / out r0 / done: ret"
+  )
+
+  expect last_answer(outline, "name") == "Label {pool}6refillEv."
+  expect last_answer(outline, "label also")
+    == "Part 1 of 4. Line 2, label {pool}6r and so on: call {pool}7a and so on."
+  expect last_answer(outline, "label also; name")
+    == "Label {pool}6refillEv. Calls {pool}7acquireEv."
+  expect last_answer(outline, "2; NAME") == "Calls {pool}7acquireEi."
+  expect last_answer(outline, "3; name") == "There is no name here."
+  expect last_answer(outline, "2; next; name; back") == last_answer(outline, "2")
+  expect last_answer(outline, "label done; name") == "Label done."
+  expect last_answer(outline, "label {pool}6r") == "There is no such label."
+  expect last_answer(outline, "help").contains(" name or summary.")
+}
+
 test "reads a long list a page at a time" {
   outline = outline_of("switch r1 a b a b a b a / a: ret / b: ret")
   expect last_answer(outline, "in; ways")
@@ -111,7 +130,8 @@ test "reads a long list a page at a time" {
 const verbs: List<Text> = [
   "in", "in", "out", "next", "next", "previous", "top", "back", "back", "here", "where", "reads",
   "changes", "summary", "help", "find loop", "find choice", "find tangle", "find unreachable",
-  "follow", "part #", "line #", "label L#", "follow #", "parts", "parts #", "ways", "ways #",
+  "name", "follow", "part #", "line #", "label L#", "follow #", "parts", "parts #", "ways",
+  "ways #",
 ]
 
 fn check_speakable(said: Str) {
@@ -246,6 +266,17 @@ fn expected_way(tour: Tour, here: Int, way: Int) -> Text {
   "if {code.reads[0]} is {way - 1}, {title}"
 }
 
+fn expected_names(tour: Tour, here: Int) -> Text {
+  start = tour.start(tour.stops[here])
+  is_call = tour.stops[here].kind is none and tour.listing.code[start].text == "call f"
+  match (tour.listing.labels[start].first(), is_call) {
+    (some(label), true) => "Label {label}. Calls f."
+    (some(label), false) => "Label {label}."
+    (none, true) => "Calls f."
+    (none, false) => "There is no name here."
+  }
+}
+
 // Returns all the pages of a list, by typing what each says to type for more.
 fn whole_answer(tour: Tour, here: Int, line: Str) -> Text {
   var browser = Browser { here: tour.stops[here].part }
@@ -260,6 +291,7 @@ test "in every place, each question gets the answer that a slow search gives" (s
   tour = Tour(seed)
   for here, stop in tour.stops {
     expect whole_answer(tour, here, "where") == expected_surroundings(tour, here)
+    expect whole_answer(tour, here, "name") == expected_names(tour, here)
     reads = tour.locations(stop, 16, code => code.reads)
     expect whole_answer(tour, here, "reads") == "Reads {reads}."
     changes = tour.locations(stop, 16, code => code.changes)

@@ -22,12 +22,14 @@ pub type Question =
   | ways(first: Int)
   | reads
   | changes
+  | name
   | summary
   | help
 
 pub const help = "Move with in, out, next, previous, top, or a part's number. "
   + "Jump with line and a number, label and a name, find and a kind of region, or follow. "
-  + "Back undoes a move. Ask with here, where, parts, ways, reads, changes or summary. Quit ends."
+  + "Back undoes a move. Ask with here, where, parts, ways, reads, changes, name or summary. "
+  + "Quit ends."
 
 // Spacing doesn't matter, and case only does in a label. Returns none if the line isn't a command.
 pub fn parse(line: [u8]) -> Command? {
@@ -56,6 +58,7 @@ fn parse_word(verb: Str) -> Command? {
     "ways" => :ask(:ways(1))
     "reads" | "r" => :ask(:reads)
     "changes" | "c" => :ask(:changes)
+    "name" => :ask(:name)
     "summary" | "s" => :ask(:summary)
     "help" | "?" => :ask(:help)
     "quit" | "q" => :quit

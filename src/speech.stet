@@ -8,7 +8,7 @@ import ./tree { Part }
 // A description only counts the registers if there are more than this.
 const brief_register_count = 4
 
-// Compilers make very long names, and a listener needs only the beginning.
+// Compilers make very long names, so a description gives only the beginning.
 const spoken_name_size = 40
 
 // A longer list is read out a page at a time.
@@ -162,6 +162,19 @@ fn page(noun: Str, count: Int, first: Int, item: fn(Int) -> Text) -> Text {
   }
 
   sentences.join(" ")
+}
+
+// Says in full the names that a part's description may have cut short.
+pub fn full_names(outline: Outline, part: Part) -> Text {
+  routine = outline.routine
+  start = outline.start_of(part)
+  var sentences = List<Text>()
+  if routine.label_of(start) is some(label) { sentences.push("Label {label}.") }
+  if part is :instruction(_) and routine.instructions[start] is :call(callee) {
+    sentences.push("Calls {routine.callees[callee]}.")
+  }
+
+  if sentences.is_empty() { "There is no name here." } else { sentences.join(" ") }
 }
 
 pub fn summary(outline: Outline) -> Text {

@@ -177,7 +177,7 @@ SHAPES = [
     (unreachable, unreachable_dialogue, f"{SIZE + 1:,} instructions can never run"),
 ]
 
-QUESTIONS = ["here", "where", "parts", "ways", "reads", "changes", "summary", "help"]
+QUESTIONS = ["here", "where", "parts", "ways", "reads", "changes", "name", "summary", "help"]
 MOVES = [
     "top", "in", "next", "previous", "find loop", "find choice", "find tangle", f"line {HALF}",
     "follow", "out", f"part {HALF}", f"line {SIZE}", "follow 2", "label end", "back",

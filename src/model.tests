@@ -49,6 +49,18 @@ pub fn entries(flow: [List<Int>], live: Nodes, nodes: Nodes) -> Nodes {
   both(entered, nodes)
 }
 
+// Returns each step from A to B where A can run, and every path from the start to A passes B.
+pub fn jumps_back(flow: [List<Int>]) -> List<(Int, Int)> {
+  var found = List<(Int, Int)>()
+  for from in both(reached(flow, 0), all_below(flow.size)).iter() {
+    for to in flow[from] {
+      if to == 0 or not reached(flow, 0, only(to)).has(from) { found.push((from, to)) }
+    }
+  }
+
+  found
+}
+
 // Returns the first entry of each loop that control can't leave.
 fn endless_starts(flow: [List<Int>]) -> List<Int> {
   onward = List.filled_by(flow.size + 1, node => reached(flow, node))

@@ -13,6 +13,7 @@ import ./walks { can_run, live_nodes }
 
 pub data Order {
   layout: Layout,
+  dominated_ends: List<u32>,  // For each live position, where the range that it dominates ends.
   // The rest go by *places*, which number the live instructions and the gates in reading order.
   gates: List<u32>,
   // For each place, where the range that it dominates ends, if that has just one way out.
@@ -21,8 +22,8 @@ pub data Order {
 }
 
 // A gate has the same position as its loop's start.
-pub fn Order.position_at(self, place: u32) -> u32 {
-  place - u32(@gates.partition_point(gate => gate < place))
+pub fn position_at(gates: [u32], place: u32) -> u32 {
+  place - u32(gates.partition_point(gate => gate < place))
 }
 
 pub spec fn has_live_code_first(layout: Layout, flow: Graph) -> Bool {
@@ -67,7 +68,8 @@ pub fn reading_order(routine_flow: Graph) -> Order {
   })
 
   nodes.retain(node => node < caller)
-  Order { layout: Layout(nodes, is_live), gates, single_exit_ends, flow: reordered }
+  dominated_ends = nodes.map(node => position_at(gates, places[node] + subtrees[node].size))
+  Order { layout: Layout(nodes, is_live), dominated_ends, gates, single_exit_ends, flow: reordered }
 }
 
 // Drops the edges of code that can't run, and adds the gates. Each takes over the node of its

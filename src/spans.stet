@@ -4,7 +4,7 @@
 // for the same place. It's *prime* if it isn't just one hammock followed by another. Two hammocks
 // can partly overlap only as stretches of the same sequence, so the regions are the primes, the
 // longest sequences of them, and the straight runs of instructions inside those.
-import ./order { Order }
+import ./order { Order, position_at }
 
 pub type Shape = sequence | prime | unreachable | live_and_dead
 pub data Span { start: u32, end: u32, shape: Shape }
@@ -29,7 +29,7 @@ pub fn find(order: Order) -> List<Span> {
 fn without_gates(order: Order, spans: [Span]) -> List<Span> {
   var kept = List<Span>()
   for span in spans {
-    (start, end) = (order.position_at(span.start), order.position_at(span.end))
+    (start, end) = (position_at(order.gates, span.start), position_at(order.gates, span.end))
     if kept.last() is some(body) and body.start == start and body.end == end { _ = kept.pop() }
     kept.push(Span { start, end, shape: span.shape })
   }

@@ -68,6 +68,87 @@ test "finds unreachable code by the name that it's spoken by" {
   expect last_answer(outline, "{find}; {find}; back") == last_answer(outline, "here")
 }
 
+test "finds the loop in a search with an early return" {
+  outline = outline_of(
+    "; A search. / find: move r4, 0 / ble r1, 0, none / again: add r5, r0, r4 / load r6, r5 / "
+      + "beq r6, r2, hit / add r4, r4, 1 / blt r4, r1, again / none: move r0, -1 / ret r0 / "
+      + "hit: move r0, r4 / ret r0"
+  )
+
+  start = "Part 1 of 2. Line 4, label again: set r5 to r0 plus r4. A loop starts here. "
+    + "It goes back to its start from line 8."
+  expect last_answer(outline, "summary")
+    == "The routine has 11 instructions, 1 loop, 0 choices and 1 tangle."
+  expect last_answer(outline, each("find loop", "find loop; out; find loop", "label again"))
+    == start
+  expect last_answer(outline, "find loop; find loop") == "There is no loop further on."
+  expect last_answer(outline, "find loop; out")
+    == "Part 2 of 7. Sequence at line 4, label again, with 2 instructions. "
+      + "Reads r0, r4, r5 and memory. Changes r5 and r6."
+}
+
+test "finds nested loops with a return in the inner one" {
+  outline = outline_of(
+    "grid: move r4, 0 / rows: move r5, 0 / cols: load r6, r5 / beq r6, r2, hit / add r5, r5, 1 / "
+      + "blt r5, r1, cols / add r4, r4, 1 / blt r4, r0, rows / ret -1 / hit: ret r4"
+  )
+
+  expect last_answer(outline, "summary")
+    == "The routine has 10 instructions, 2 loops, 0 choices and 1 tangle."
+  expect last_answer(outline, "find loop")
+    == "Part 1 of 9. Line 2, label rows: set r5 to 0. A loop starts here. "
+      + "It goes back to its start from line 8."
+  expect last_answer(outline, "find loop; find loop")
+    == "Part 2 of 9. Line 3, label cols: load r6 from memory at r5. A loop starts here. "
+      + "It goes back to its start from line 6."
+  expect last_answer(outline, "find loop; find loop; find loop") == "There is no loop further on."
+}
+
+test "a circle with no jump back stays just a tangle" {
+  outline = outline_of("beq r1, 0, b / a: out 1 / b: in r2 / bne r2, 0, a / ret / jump b")
+  expect last_answer(outline, "summary").contains(" 0 loops, 0 choices and 1 tangle.")
+  expect last_answer(outline, "find loop") == "There is no loop further on."
+  expect last_answer(outline, "label a") == "Part 2 of 4. Line 2, label a: output 1."
+  expect last_answer(outline, "label b") == "Part 3 of 4. Line 3, label b: read input into r2."
+}
+
+test "a loop region comes before a tangle's loop that has the same start" {
+  outline = outline_of(
+    "ble r1, 0, done / scan: in r2 / beq r2, 32, scan / beq r2, 0, bad / wait: load r3, 8 / "
+      + "beq r3, 0, wait / sub r1, r1, 1 / bgt r1, 0, scan / done: ret 0 / bad: ret 1 / jump scan"
+  )
+
+  expect last_answer(outline, "summary").contains(" 3 loops, 0 choices and 1 tangle.")
+  expect last_answer(outline, "find loop")
+    == "Part 2 of 7. Loop at line 2, label scan, with 2 instructions. "
+      + "It goes back to its start from line 3. Reads r2 and input. Changes r2."
+  expect last_answer(outline, "find loop; find loop")
+    == "Part 1 of 2. Line 2, label scan: read input into r2. A loop starts here. "
+      + "It goes back to its start from line 8."
+  expect last_answer(outline, "find loop; find loop; find loop").contains(" Loop at line 5, ")
+  expect last_answer(outline, "label wait")
+    == "Part 1 of 2. Line 5, label wait: load r3 from memory at 8."
+}
+
+test "that's so even if the loop region is only that instruction" {
+  outline = outline_of("beq r1 0 a / s: beq r2 0 s / beq r3 0 b / beq r4 0 s / a: ret / b: ret")
+  expect last_answer(outline, "find loop").contains(" Loop at line 2, label s, with 1 instruction.")
+  expect last_answer(outline, "find loop; find loop")
+    .ends_with("A loop starts here. It goes back to its start from line 4.")
+  expect last_answer(outline, "find loop; find loop; find loop") == "There is no loop further on."
+}
+
+test "several jumps back to one instruction make one loop" {
+  outline =
+    outline_of("beq r1, 0, a / s: switch r2, s, c, b / c: beq r3, 0, s / a: ret 0 / b: ret 1")
+  expect last_answer(outline, "summary")
+    == "The routine has 5 instructions, 1 loop, 0 choices and 1 tangle."
+  expect last_answer(outline, "find loop")
+    == "Part 2 of 5. Line 2, label s: switch on r2, with 3 ways. A loop starts here. "
+      + "It goes back to its start from line 3."
+  expect last_answer(outline, "find loop; find loop") == "There is no loop further on."
+}
+
 test "follows control to the largest part that it enters" {
   expect in_totals("line 4; follow") == in_totals("2")
   expect in_totals("line 10; follow") == in_totals("line 11")
@@ -171,12 +252,13 @@ fn expected_landing(tour: Tour, here: Int, move: Move) -> Int? {
     :previous => tour.stops[try stop.parent].parts.last_where(other => other < here)
     :line(line) => {
       if line < 1 { return none }
-      instruction_stop(tour, try tour.listing.lines.find_where(other => other >= line))
+      tour.instruction_stop(try tour.listing.lines.find_where(other => other >= line))
     }
     :label(name) => {
-      instruction_stop(tour, try tour.listing.labels.find_where(names => names.has(name)))
+      tour.instruction_stop(try tour.listing.labels.find_where(names => names.has(name)))
     }
-    :find(kind) => here + 1 + (try tour.stops[here + 1..].find_where(other => other.kind == kind))
+    :find(kind) =>
+      here + 1 + (try tour.stops[here + 1..].find_where(other => other.counts_as(kind)))
     :follow(way) => {
       target = try tour.ways(stop).get(way - 1)
 
@@ -187,10 +269,6 @@ fn expected_landing(tour: Tour, here: Int, move: Move) -> Int? {
       })
     }
   }
-}
-
-fn instruction_stop(tour: Tour, node: Int) -> Int? {
-  tour.stops.find_where(stop => stop.kind is none and stop.nodes.has(node))
 }
 
 fn check_move(tour: Tour, here: Int, move: Move) {
@@ -312,7 +390,7 @@ test "in every place, each question gets the answer that a slow search gives" (s
   }
 
   counts = [Kind.loop, :choice, :tangle].map(kind => {
-    tour.stops.count(stop => stop.kind == kind).with_noun(kind.name)
+    tour.stops.count(stop => stop.counts_as(kind)).with_noun(kind.name)
   })
 
   size = tour.listing.flow.size

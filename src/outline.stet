@@ -1,5 +1,6 @@
 // A routine's regions, with what kind each is and what it reads and changes.
 import graph { Graph }
+import ./jumps
 import ./layout { Layout }
 import ./machine { Locations }
 import ./order { reading_order }
@@ -14,9 +15,11 @@ pub type Outline {
   pub readonly regions: List<Region>,  // By the tree's numbers.
   layout: Layout,
   in_order: List<u32> = [],  // The regions in reading order, where each comes before its parts.
-  by_kind: List<List<u32>> = [],  // The same, for each kind.
-  depths: List<u32> = [],  // How many regions are around each region.
-  is_exit_path: List<Bool> = [],  // By a part's first position. See `is_on_way_out`.
+  // The same, for each kind. The loops include the instructions where a tangle's loops start.
+  by_kind: List<List<Part>> = [],
+  last_jumps_back: Map<u32, u32> = Map(),  // By those instructions. See `last_jump_back_to`.
+  depths: List<u32> = [],                  // How many regions are around each region.
+  is_exit_path: List<Bool> = [],           // By a part's first position. See `is_on_way_out`.
 }
   // Every instruction has exactly one position, by Layout's claims, and so does the caller.
   claim @layout.nodes.size == @routine.instructions.size + 1
@@ -43,6 +46,7 @@ pub fn Outline.new(take routine: Routine) -> Outline {
 
   ordered = reading_order(routine.flow)
   found = spans.find(ordered)
+  dominated_ends = take ordered.dominated_ends
   layout = take ordered.layout  // The rest of the order is freed here, before memory peaks.
   count = routine.instructions.size
   var tree = Tree(count)
@@ -55,6 +59,7 @@ pub fn Outline.new(take routine: Routine) -> Outline {
   var outline = Outline { routine, tree, regions, layout }
   outline.mark_exit_paths(ranks)
   outline.index_regions()
+  if outline.count_of(:tangle) > 0 { outline.add_loops_in_tangles(dominated_ends) }
   outline
 }
 
@@ -88,10 +93,28 @@ fn Outline.index_regions(edit self) {
   count = @regions.size
   var in_order = List.filled_by(count, index => u32(count - 1 - index))
   in_order.sort_by_int(number => @tree.extents[number].start)
-  @by_kind = Kind.all.map(kind => in_order.filter(number => @regions[number].kind == kind))
+  @by_kind = Kind.all.map(kind => {
+    in_order.filter(number => @regions[number].kind == kind).map(number => Part.region(number))
+  })
+
   @depths = List.filled(count, 0)
   for number in in_order { @depths[number] = u32(@depth(:region(number))) }
   @in_order = in_order
+}
+
+fn Outline.add_loops_in_tangles(edit self, dominated_ends: [u32]) {
+  for jump in jumps.find_back(@routine.flow, @layout, dominated_ends) {
+    // The smallest region that holds both ends is the one around the largest part that it enters.
+    entered = @entered(@part_for(jump.from), jump.to)
+    around = @tree.parent(entered) else panic("the top region holds both ends")
+    if @regions[around].kind is :tangle { @last_jumps_back[jump.to] = jump.from }
+  }
+
+  // The sort is stable, so an instruction stays after the regions that begin with it.
+  starts = @last_jumps_back.map((start, _) => @part_for(start))
+  edit loops = @by_kind[Int(Kind.loop)]
+  loops.append(starts)
+  loops.sort_by_int(part => @tree.extent(part).start)
 }
 
 // Numbers the live nodes in the order that a depth-first search finishes them. An edge leads to a
@@ -142,16 +165,23 @@ pub fn Outline.entered(self, from: Part, instruction: u32) -> Part {
   }
 }
 
-// Returns the first region of a kind that's inside a part or comes after it.
+// Returns the first part of a kind that's inside this one or comes after it.
 pub fn Outline.next_of_kind(self, kind: Kind, from: Part) -> Part? {
-  here = @tree.extent(from)
-  numbers = @by_kind[Int(kind)]
-  index = numbers.partition_point(number => {
-    extent = @tree.extents[number]
-    extent.start < here.start or (extent.start == here.start and extent.end >= here.end)
-  })
+  parts = @by_kind[Int(kind)]
+  parts.get(parts.partition_point(part => not @comes_before(from, part)))
+}
 
-  :region(try numbers.get(index))
+// In the outline's order, a region comes before its parts, even if it has only one.
+fn Outline.comes_before(self, part: Part, other: Part) -> Bool {
+  (first, second) = (@tree.extent(part), @tree.extent(other))
+  if first.start != second.start { return first.start < second.start }
+  first.end > second.end or (part is :region(_) and other is :instruction(_))
+}
+
+// A loop starts at an instruction if a tangle is the smallest region that holds a jump back to it.
+// Returns where the last such jump in the listing comes from.
+pub fn Outline.last_jump_back_to(self, instruction: u32) -> u32? {
+  @last_jumps_back.get(instruction)
 }
 
 pub fn Outline.count_of(self, kind: Kind) -> Int { @by_kind[Int(kind)].size }

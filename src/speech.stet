@@ -34,7 +34,11 @@ pub fn describe(outline: Outline, part: Part) -> Text {
   routine = outline.routine
   start = outline.start_of(part)
   line = labeled_line(routine, start)
-  :region(number) = part else return "{place} {capitalized(line)}: {action(routine, start)}."
+  :region(number) = part else {
+    said = "{place} {capitalized(line)}: {action(routine, start)}."
+    from = outline.last_jump_back_to(start) else return said
+    return "{said} A loop starts here. {way_back(routine, from)}"
+  }
 
   region = outline.regions[number]
   size = outline.tree.extent(part).size()
@@ -72,7 +76,7 @@ fn control_note(routine: Routine, region: Region, start: u32) -> Text? {
     }
     :loop => {
       edge = region.to_start else panic("a loop has an edge to its start")
-      note = "It goes back to its start from {line_of(routine, edge.from)}."
+      note = way_back(routine, edge.from)
       if region.exit_path_count == 0 { return note }
       "{note} It runs {Int(region.exit_path_count).with_commas()} of its parts only on the way out."
     }
@@ -83,6 +87,10 @@ fn control_note(routine: Routine, region: Region, start: u32) -> Text? {
     :routine => "Its second part can never run."
     :sequence | :unreachable => none
   }
+}
+
+fn way_back(routine: Routine, from: u32) -> Text {
+  "It goes back to its start from {line_of(routine, from)}."
 }
 
 fn action(routine: Routine, instruction: u32) -> Text {

@@ -147,6 +147,10 @@ test "every line, count and register in a description is true of the listing" (s
     said = describe(tour.outline, stop.part)
     opening = expected_opening(tour, index)
     expect said.first_bytes(opening.size) == opening
+    expect said.cut_text(" A loop starts here. ").1 == stop.goes_back_from.map(from => {
+      "It goes back to its start from line {tour.listing.lines[from].with_commas()}."
+    })
+
     if stop.kind is none { continue }
 
     check_control_note(tour, stop, said)

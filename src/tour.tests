@@ -11,7 +11,19 @@ import ./samples { nested_flow, random_flow }
 import ./tree { Part }
 
 // A region, or an instruction if it has no kind. `parent` and `parts` are indexes of other stops.
-pub data Stop { part: Part, parent: Int?, kind: Kind?, nodes: Nodes, parts: List<Int> = [] }
+pub data Stop {
+  part: Part,
+  parent: Int?,
+  kind: Kind?,
+  nodes: Nodes,
+  parts: List<Int> = [],
+  goes_back_from: Int? = none,  // The last jump back, if one of a tangle's loops starts here.
+}
+
+// Whether `find` stops here for this kind, and `summary` counts it.
+pub fn Stop.counts_as(self, kind: Kind) -> Bool {
+  @kind == kind or (kind is :loop and @goes_back_from is not none)
+}
 
 // The stops are in reading order, where a region comes before its parts.
 pub data Tour { listing: Listing, live: Nodes, outline: Outline, stops: List<Stop> = [] }
@@ -28,7 +40,27 @@ pub fn Tour.new(seed: u64) -> Tour {
   outline = Outline(routine.parse(listing.text))
   var tour = Tour { live: model.reached(listing.flow, 0), listing, outline }
   _ = tour.visit(tour.outline.tree.root(), none)
+  tour.mark_loops_in_tangles()
   tour
+}
+
+fn Tour.mark_loops_in_tangles(edit self) {
+  for (from, to) in model.jumps_back(@listing.flow) {
+    if @stops[@smallest_region(from, to)].kind != :tangle { continue }
+    index = @instruction_stop(to) else panic("every instruction has a stop")
+    @stops[index].goes_back_from = max(from, @stops[index].goes_back_from else from)
+  }
+}
+
+// Returns the index of the smallest region that holds both instructions.
+fn Tour.smallest_region(self, one: Int, other: Int) -> Int {
+  @stops.find_last_where(
+    stop => stop.kind is not none and stop.nodes.has(one) and stop.nodes.has(other)
+  ) else panic("the top holds every instruction")
+}
+
+pub fn Tour.instruction_stop(self, node: Int) -> Int? {
+  @stops.find_where(stop => stop.kind is none and stop.nodes.has(node))
 }
 
 // Adds the stops for a part and all that's in it, and returns the first one's index.

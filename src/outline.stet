@@ -167,8 +167,18 @@ pub fn Outline.entered(self, from: Part, instruction: u32) -> Part {
 
 // Returns the first part of a kind that's inside this one or comes after it.
 pub fn Outline.next_of_kind(self, kind: Kind, from: Part) -> Part? {
+  @of_kind_after(kind, from).first()
+}
+
+// Returns how many loops are inside a part, at any depth.
+pub fn Outline.loop_count_in(self, part: Part) -> Int {
+  end = @tree.extent(part).end
+  @of_kind_after(:loop, part).partition_point(later => @tree.extent(later).start < end)
+}
+
+fn Outline.of_kind_after(self, kind: Kind, from: Part) -> [Part] {
   parts = @by_kind[Int(kind)]
-  parts.get(parts.partition_point(part => not @comes_before(from, part)))
+  parts[parts.partition_point(part => not @comes_before(from, part))..]
 }
 
 // In the outline's order, a region comes before its parts, even if it has only one.

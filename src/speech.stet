@@ -48,6 +48,11 @@ pub fn describe(outline: Outline, part: Part) -> Text {
   if part_count < size { text.add(" in {part_count.with_noun("part")}") }
   text.add(". ")
   if control_note(routine, region, start) is some(note) { text.add("{note} ") }
+  if region.kind is :tangle {
+    loop_count = outline.loop_count_in(part)
+    if loop_count > 0 { text.add("It holds {loop_count.with_noun("loop")}. ") }
+  }
+
   if region.exit is none and region.kind is not :unreachable { text.add("It never ends. ") }
   text.add("Reads {locations(region.reads, brief_register_count)}. ")
   text + "Changes {locations(region.changes, brief_register_count)}."

@@ -41,10 +41,33 @@ test "describes each kind of region" {
       + "line 2. It never ends. Reads input. Changes r1."
   expect top("beq r1 0 b / a: beq r1 1 b / beq r1 2 a / ret / b: ret")
     == "Top. Tangle at line 1, with 5 instructions. It circles from line 3 to line 2, which is "
-      + "not its start. Reads r1. Changes nothing."
+      + "not its start. It holds 1 loop. Reads r1. Changes nothing."
   expect top("ret / ret")
     == "Top. Routine at line 1, with 2 instructions. Its second part can never run. "
       + "Reads nothing. Changes nothing."
+}
+
+test "a tangle says how many loops it holds, of both sorts and at any depth" {
+  expect top("beq r1, 0, a / s: switch r2, s, c, b / c: beq r3, 0, s / a: ret 0 / b: ret 1")
+    == "Top. Tangle at line 1, with 5 instructions. It circles from line 3 to line 2, which is "
+      + "not its start. It holds 1 loop. Reads r1, r2 and r3. Changes nothing."
+  mixed = "ble r1, 0, done / scan: in r2 / beq r2, 32, scan / beq r2, 0, bad / wait: load r3, 8 / "
+    + "beq r3, 0, wait / sub r1, r1, 1 / bgt r1, 0, scan / done: ret 0 / bad: ret 1"
+  expect top(mixed).contains(" to line 2, which is not its start. It holds 3 loops. Reads ")
+  expect top("a: beq r1 0 c / b: beq r2 0 a / c: jump b")
+    .contains(" which is not its start. It holds 1 loop. It never ends. Reads ")
+  expect top("beq r1 0 b / a: beq r2 0 c / b: beq r3 0 a / ret / c: ret")
+    .contains(" which is not its start. Reads ")
+}
+
+test "a tangle holds a loop that starts with it, unless that loop is a region around it" {
+  knot = "a: beq r1 0 c / b: nop / c: beq r2 0 b"
+  in_loop = outline_of("{knot} / beq r3 0 a / ret")
+  expect describe(in_loop, :region(0)).contains(" which is not its start. Reads ")
+  in_tangle = outline_of("beq r1 0 d / {knot} / beq r3 0 e / beq r4 0 a / d: ret / e: ret")
+  expect describe(in_tangle, :region(0))
+    .contains(" Tangle at line 2, label a, with 3 instructions.")
+  expect describe(in_tangle, :region(0)).contains(" It holds 1 loop. ")
 }
 
 test "says which part it is" {
@@ -154,6 +177,15 @@ test "every line, count and register in a description is true of the listing" (s
     if stop.kind is none { continue }
 
     check_control_note(tour, stop, said)
+    loop_count = tour.stops[index + 1..].count(
+      other => other.counts_as(:loop) and stop.nodes.has_all(other.nodes)
+    )
+
+    expect said.contains(" It holds ") == (stop.kind == :tangle and loop_count > 0)
+    if said.contains(" It holds ") {
+      expect said.contains(" which is not its start. It holds {loop_count.with_noun("loop")}. ")
+    }
+
     expect said.contains("It never ends.")
       == (stop.nodes.has_any(tour.live) and tour.ways(stop).is_empty())
     reads = tour.locations(stop, 4, code => code.reads)

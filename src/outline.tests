@@ -85,12 +85,43 @@ fn check_effects(outline: Outline, part: Part) {
   expect outline.effects(part) == (reads, changes)
 }
 
+// Returns the top if it's a loop, and then each place where `find loop` stops.
+fn Outline.loops_found(self) -> List<Part> {
+  var found = List<Part>(), here = @tree.root()
+  if here is :region(top) and @regions[top].kind is :loop { found.push(here) }
+  while @next_of_kind(:loop, here) is some(next) {
+    expect not found.has(next)
+    found.push(next)
+    here = next
+  }
+
+  found
+}
+
+// No loop is made up, and none is missed. This doesn't ask which regions are tangles.
+fn check_loops(outline: Outline, flow: [List<Int>], live: Nodes) {
+  loops = outline.loops_found()
+  expect outline.count_of(:loop) == loops.size
+  for part in loops {
+    expect live.has(outline.start_of(part)) and can_return(flow, outline.start_of(part))
+  }
+
+  for (from, to) in model.jumps_back(flow) {
+    is_heard = loops.any(part => {
+      outline.start_of(part) == to and (part is :instruction(_) or outline.members(part).has(from))
+    })
+
+    expect (flow, from, to, is_heard) == (flow, from, to, true)
+  }
+}
+
 fn check_rules(sample: [List<Int>]) {
   outline = Outline(routine.parse(to_listing(sample)))
   flow = outline.routine.flow.to_lists()[..sample.size + 1]
   whole = model.all_below(flow.size)
   live = model.reached(flow, 0)
   expect outline.members(outline.tree.root()).list() == whole.list()
+  check_loops(outline, flow, live)
   for number, region in outline.regions {
     part = Part.region(u32(number))
     nodes = outline.members(part)
@@ -137,6 +168,7 @@ test "the large samples have many regions, of every kind and deeply nested" {
   for kind in Kind.all { expect outlines.any(outline => outline.count_of(kind) > 0) }
   expect outlines.sum(outline => outline.regions.size) >= 800
   expect outlines.any(outline => outline.depths.has(10))
+  expect outlines.sum(outline => outline.last_jumps_back.size) >= 10
 }
 
 fn Outline.sketch(self, part: Part) -> Text {

@@ -14,6 +14,7 @@ import time
 
 SIZE = int(sys.argv[1]) if len(sys.argv) > 1 else 1_000_000
 HALF = SIZE // 2
+THIRD = SIZE // 3
 ROUNDS = 50
 
 # These leave room for a slow, busy machine.
@@ -134,6 +135,38 @@ def endless_loops_dialogue(pick):
     yield "follow", "Control goes nowhere from here."
 
 
+def loops_in_a_tangle():
+    yield from (f"a{i}: beq r1, 0, found" for i in range(HALF))
+    yield from (f"beq r2, 0, a{i}" for i in reversed(range(HALF)))
+    yield "ret 0\nfound: nop"
+
+
+def in_a_tangle_dialogue(pick):
+    line = max(pick, 1) + 1
+    yield f"line {line - 1}; find loop", (
+        f"Part {line:,} of {2 * HALF + 2:,}. Line {line:,}, label a{line - 1}: if r1 equals 0, go to line "
+        f"{2 * HALF + 2:,}. A loop starts here. It goes back to its start from line {2 * HALF + 1 - line:,}."
+    )
+
+
+def tangles_with_one_start():
+    yield "a: nop"
+    yield from (f"b{i}: beq r1, 0, a\nbeq r2, 0, a\nbeq r3, 0, b{i}" for i in range(THIRD))
+
+
+def one_tangle_start_dialogue(pick):
+    i = min(pick, THIRD - 1)
+    yield "line 1", (
+        "Part 1 of 4. Line 1, label a: do nothing. A loop starts here. "
+        f"It goes back to its start from line {3 * THIRD:,}."
+    )
+    yield f"label b{i}; out", (
+        f"Part 1 of {2 if i == THIRD - 1 else 4}. Tangle at line 1, label a, with {3 * i + 4:,} instructions"
+        f"{' in 4 parts' if i else ''}. It circles from line {3 * i + 4:,} to line {3 * i + 2:,}, which is "
+        f"not its start. It holds {i + 2:,} loops. Reads r1, r2 and r3. Changes nothing."
+    )
+
+
 @functools.cache
 def random_targets():
     rng = random.Random(1)
@@ -173,6 +206,8 @@ SHAPES = [
     (loops_with_one_start, one_start_dialogue, f"{SIZE:,} loops, 0 choices and 0 tangles"),
     (wide_switch, wide_switch_dialogue, " 0 loops, 1 choice and 0 tangles"),
     (endless_loops, endless_loops_dialogue, f"{HALF:,} loops, {HALF:,} choices and 0 tangles"),
+    (loops_in_a_tangle, in_a_tangle_dialogue, f"{HALF:,} loops, 0 choices and 1 tangle."),
+    (tangles_with_one_start, one_tangle_start_dialogue, f"{THIRD + 1:,} loops, 0 choices and {THIRD:,} tangles"),
     (random_jumps, random_jumps_dialogue, "and 1 tangle."),
     (unreachable, unreachable_dialogue, f"{SIZE + 1:,} instructions can never run"),
 ]

@@ -78,14 +78,15 @@ It has the registers r0 to r15, memory, an input and an output. A listing has an
 
 ## What's proved and what's tested
 
-The proofs start from the instructions and jumps that were read from the listing, and suppose that every test may go either way. They don't rule out a crash. Nor do they show that every region is found, or that a sequence, a choice or a tangle is rightly named.
+The proofs start from the instructions and jumps that were read from the listing, and suppose that every test may go either way. They don't rule out a crash. Nor do they show that every region or loop is found, or that a sequence, a choice or a tangle is rightly named.
 
-The search for regions isn't proved. Its result is checked on every run, before the first answer, and the program stops if a check fails. The checks are that the reading order has each reachable instruction once and no other, that each region fits around the earlier ones, that the last is the whole routine, and that a region's own parts have no second way in or out. Given those checks, these are proved:
+The search for regions isn't proved. Its result is checked on every run, before the first answer, and the program stops if a check fails. The checks are that the reading order has each reachable instruction once and no other, that each region fits around the earlier ones, that the last is the whole routine, and that a region's own parts have no second way in or out. If there's a tangle, there's also a check that the code which was found to lie behind an instruction has no other way in. Given those checks, these are proved:
 
 - Every instruction has exactly one position in the outline, is in the top region, and has exactly one innermost region.
 - Regions never partly overlap, and a region's parts fill it with no gap or overlap.
 - Control enters a region only at its start. Whenever it leaves, it goes to the one way out that's recorded, and a way out is recorded only if control can take it.
 - A region is classed as a loop only if control can get from the routine's start to the region's start, and from there back to it without leaving the region.
+- Where a tangle's loop is recorded as starting, control can get there from the routine's start, and from there back again. The jump that's recorded with it is one that control can take, and only after it has passed that instruction.
 - What's recorded as a region's reads and changes is just what its instructions read and change.
 
 These are proved with no such check:
@@ -97,11 +98,12 @@ These are only tested:
 
 - The checks never fail, and the regions are those of a slow model that tries every way in and out. The tests cover every flow graph of up to four instructions with one or two targets each, and random ones of up to 300.
 - No choice is missed. The code from a test to where its ways meet again is a region, if it has no other way in, no jump back to the test and no endless loop inside.
+- No loop is missed. Every jump back belongs to a loop that `summary` counts, and that `find loop` reaches unless it's the top itself. The jumps back are compared with a slow search, on the same kinds of flow graph.
 - Each region has the right kind, and the right parts are said to be on a loop's way out. The order of parts is tested too, though only a few examples show which alternative is last. These tests go up to 800 instructions.
-- The answers. From every place in random listings of up to 500 instructions, each move and question is compared with a slow search. A region's lines, counts, reads and changes are checked against the listing, and so is the circle that a loop or a tangle names. Each answer is one line of words, which is short unless it gives a long name in full.
+- The answers. From every place in random listings of up to 500 instructions, each move and question is compared with a slow search. A region's lines, counts, reads and changes are checked against the listing, and so are the circle that a loop or a tangle names, which instructions say that a loop starts there, and the jump that they name. Each answer is one line of words, which is short unless it gives a long name in full.
 - Reading a listing or a command, what a single instruction reads and changes, how it's spoken, and printing the answers.
-- Size and speed. Nine shapes of routine, of a million instructions each, are browsed in the built program, and whole answers are checked at about 50 places in each. A typical one opens in about 0.3 seconds, and one that's all random jumps in about 2. Each command then takes well under a millisecond, even a million levels deep. Memory, measured by hand, is about 170 bytes for each instruction in a typical routine, and up to about 320.
+- Size and speed. Eleven shapes of routine, of a million instructions each, are browsed in the built program, and whole answers are checked at about 50 places in each. A typical one opens in about 0.3 seconds, and one that's all random jumps in about 2. Each command then takes well under a millisecond, even a million levels deep. Memory, measured by hand, is about 170 bytes for each instruction in a typical routine, and up to about 320.
 
 ## The code
 
-In src/, routine.stet reads the listing, walks.stet finds the code that can run, order.stet and layout.stet put it in reading order, spans.stet finds the regions, tree.stet nests them, and region.stet checks and classifies them. rules.stet defines what's proved of a region, and outline.stet holds the result. command.stet, browser.stet and speech.stet hold the conversation.
+In src/, routine.stet reads the listing, walks.stet finds the code that can run, order.stet and layout.stet put it in reading order, spans.stet finds the regions, tree.stet nests them, region.stet checks and classifies them, and jumps.stet finds the jumps back. rules.stet defines what's proved of a region and of a jump back, and outline.stet holds the result. command.stet, browser.stet and speech.stet hold the conversation.

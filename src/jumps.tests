@@ -1,3 +1,5 @@
+import sim
+import tasks
 import ./model
 import ./order { reading_order }
 import ./samples { each_flow, made_endless, nested_flow, random_flow, to_graph }
@@ -35,4 +37,14 @@ test "larger routines have the model's jumps back, whether or not they end" (see
     check_against_model(flow)
     check_against_model(made_endless(flow))
   }
+}
+
+test "a range that has a second way in stops the program" {
+  knot = to_graph([[2, 1], [2], [1, 3], [4]])
+  ordered = reading_order(knot)
+  expect ordered.dominated_ends == [4, 2, 4, 4]
+  sim.allow_panics(1)
+  expect tasks.isolated(() => find_back(knot, ordered.layout, [
+    4, 4, 4, 4,
+  ])) fails tasks.StopReport { .. }
 }

@@ -6,6 +6,7 @@ import ./machine { Locations }
 import ./order { reading_order }
 import ./region { Kind, Region, survey }
 import ./routine { Routine }
+import ./rules { can_return_to, is_jump_back }
 import ./spans
 import ./tree { Extent, Part, Tree }
 
@@ -31,6 +32,11 @@ pub type Outline {
   // Every region keeps the rules on ways in and out, loops, reads and changes.
   claim every number, region in @regions {
     region.is_true_of(@routine, @layout, @tree.extents[number])
+  }
+  // Where a tangle's loop starts, the jump is really a jump back, and control can get there and
+  // return.
+  claim every start, from in @last_jumps_back {
+    is_jump_back(@routine.flow, from, start) and can_return_to(@routine.flow, start)
   }
 
 // Every instruction has an innermost region, and `Tree.innermost` claims that it has only one.
@@ -103,6 +109,8 @@ fn Outline.index_regions(edit self) {
 }
 
 fn Outline.add_loops_in_tangles(edit self, dominated_ends: [u32]) {
+  proved require jumps.is_laid_out(@routine.flow, @layout)
+
   for jump in jumps.find_back(@routine.flow, @layout, dominated_ends) {
     // The smallest region that holds both ends is the one around the largest part that it enters.
     entered = @entered(@part_for(jump.from), jump.to)
@@ -191,6 +199,10 @@ fn Outline.comes_before(self, part: Part, other: Part) -> Bool {
 // A loop starts at an instruction if a tangle is the smallest region that holds a jump back to it.
 // Returns where the last such jump in the listing comes from.
 pub fn Outline.last_jump_back_to(self, instruction: u32) -> u32? {
+  claim if result is some(from) {
+    is_jump_back(@routine.flow, from, instruction) and can_return_to(@routine.flow, instruction)
+  }
+
   @last_jumps_back.get(instruction)
 }
 

@@ -105,7 +105,7 @@ type Survey {
   }
 
 // `sources` covers the edges from the first `count` positions.
-spec fn has_sources(sources: [Extent], flow: Graph, layout: Layout, count: Int) -> Bool {
+pub spec fn has_sources(sources: [Extent], flow: Graph, layout: Layout, count: Int) -> Bool {
   every from: u32 {
     every to: u32 {
       if can_step(flow, from, to) and layout.positions.get(from) is some(at) and at < count {
@@ -115,7 +115,7 @@ spec fn has_sources(sources: [Extent], flow: Graph, layout: Layout, count: Int) 
   }
 }
 
-fn find_sources(flow: Graph, layout: Layout) -> List<Extent> {
+pub fn find_sources(flow: Graph, layout: Layout) -> List<Extent> {
   claim has_sources(result, flow, layout, layout.live_count)
 
   var sources = List.filled(flow.node_count, Extent { start: u32.max_value(), end: 0 })

@@ -81,6 +81,41 @@ proof fn is_a_circle(flow: Graph, layout: Layout, extent: Extent, walk: Walk, st
   claim can_return_to_start(flow, layout, extent)
 }
 
+// Control can take this step, and can't have got to `from` without passing `to`.
+pub spec fn is_jump_back(flow: Graph, from: u32, to: u32) -> Bool {
+  opaque
+  can_step(flow, from, to) and every walk: Walk {
+    if is_walk(flow, walk.nodes, 0, from) { walk.nodes.has(to) }
+  }
+}
+
+// Control can get to this node, and from there back to it.
+pub spec fn can_return_to(flow: Graph, node: u32) -> Bool {
+  opaque
+  can_run(flow, node) and any walk: Walk {
+    walk.nodes.size > 1 and is_walk(flow, walk.nodes, node, node)
+  }
+}
+
+// An edge to the only way into a range, from inside it, is a jump back and closes a circle.
+pub proof fn jumps_back(flow: Graph, layout: Layout, extent: Extent, from: u32, start: u32) {
+  require is_only_entered_at_start(flow, layout, extent), layout.nodes.get(extent.start) == start
+  require can_step(flow, from, start), is_in(layout, extent, from)
+  claim is_jump_back(flow, from, start), can_return_to(flow, start)
+
+  closes_a_circle(flow, layout, extent, from, start)
+  prove every walk: Walk {
+    if is_walk(flow, walk.nodes, 0, from) { walk.nodes.has(start) }
+  } by {
+    entry = last_entry(layout, extent, walk.nodes)
+    if entry > 0 {
+      runs_along(flow, Walk { nodes: walk.nodes[..entry] }, walk.nodes[entry - 1])
+    }
+
+    prove walk.nodes[entry] == start
+  }
+}
+
 // These are just what the instructions at the positions `start..end` read and change.
 pub spec fn are_effects(
   routine: Routine,

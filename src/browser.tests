@@ -149,6 +149,13 @@ test "several jumps back to one instruction make one loop" {
   expect last_answer(outline, "find loop; find loop") == "There is no loop further on."
 }
 
+test "a tangle's loop names its last jump in the listing, and not a loop region's" {
+  moved = "beq r1 0 a / s: jump c / b: beq r2 0 s / a: ret / c: switch r3 s b d / d: ret"
+  expect last_answer(outline_of(moved), "label s").ends_with(" to its start from line 5.")
+  in_loop = "s: nop / b: beq r1 0 s / beq r2 0 b / beq r3 0 s / ret"
+  expect last_answer(outline_of(in_loop), "label s").ends_with(" to its start from line 2.")
+}
+
 test "follows control to the largest part that it enters" {
   expect in_totals("line 4; follow") == in_totals("2")
   expect in_totals("line 10; follow") == in_totals("line 11")

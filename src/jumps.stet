@@ -2,7 +2,7 @@
 import graph { Graph }
 import ./layout { Layout }
 import ./order { has_live_code_first }
-import ./region { Edge, find_sources, has_sources }
+import ./region { Edge, find_sources }
 import ./rules { can_return_to, can_step, is_in, is_jump_back, is_only_entered_at_start }
 import ./tree { Extent }
 
@@ -47,7 +47,6 @@ fn check_ways_in(flow: Graph, layout: Layout, ends: [u32]) {
   }
 
   sources = find_sources(flow, layout)
-  prove has_sources(sources, flow, layout, layout.nodes.size)
   for start in reverse 0..u32(ends.size) {
     invariant every done in start..ends.size {
       is_only_entered_at_start(flow, layout, Extent { start: u32(done), end: ends[done] })
@@ -56,7 +55,6 @@ fn check_ways_in(flow: Graph, layout: Layout, ends: [u32]) {
     end = ends[start]
     var inner = start + 1
     while inner < end {
-      invariant inner > start
       invariant every from: u32 {
         every to: u32 {
           if can_step(flow, from, to)

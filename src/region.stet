@@ -105,7 +105,7 @@ type Survey {
   }
 
 // `sources` covers the edges from the first `count` positions.
-pub spec fn has_sources(sources: [Extent], flow: Graph, layout: Layout, count: Int) -> Bool {
+spec fn has_sources(sources: [Extent], flow: Graph, layout: Layout, count: Int) -> Bool {
   every from: u32 {
     every to: u32 {
       if can_step(flow, from, to) and layout.positions.get(from) is some(at) and at < count {

@@ -112,6 +112,7 @@ pub proof fn jumps_back(flow: Graph, layout: Layout, extent: Extent, from: u32, 
       runs_along(flow, Walk { nodes: walk.nodes[..entry] }, walk.nodes[entry - 1])
     }
 
+    // The walk ends inside the range, so it came in at the start.
     prove walk.nodes[entry] == start
   }
 }

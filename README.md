@@ -34,7 +34,7 @@ A region's parts are smaller regions and single instructions. Its kind says how 
 - In a loop, control can return to the start, and every circle through the parts passes the start.
 - In a tangle, control can circle without passing the start.
 
-A loop in the source isn't always a region. One with an early return may be part of a tangle. Its first instruction then says "A loop starts here", and where it goes back from. `find loop` stops there, `summary` counts it, and the tangle says how many loops it holds. A circle with more than one way in is just a tangle, and a loop that shares an endless loop's start is part of that loop. NOTES.md has the details.
+A loop in the source isn't always a region. One with an early return may be part of a tangle. Its first instruction then says "A loop starts here", and where it goes back from. `find loop` stops there, `summary` counts it, and the tangle says how many loops it holds. This takes a jump back, which is a step to an instruction that control must already have passed. A circle with none is just a tangle. A loop that shares an endless loop's start is part of that loop. NOTES.md has the details.
 
 Code that no path reaches is set apart as unreachable code. A region reads and changes whatever any of its instructions does.
 

@@ -1,18 +1,18 @@
 # Notes
 
 ## Open questions
-- **Does a tangle hold a loop that starts at its first instruction, if the jump back comes from outside it?** That can happen when a larger tangle is around it. We assume so: such a loop is wherever its start is. The count then matches the stops that `find loop` makes inside the tangle.
-- **Should `find loop` reach a loop that is the whole routine?** We assume not. `find` only moves on from where you are, and that loop is the top, which is described first.
+None.
 
 ## Rules that must always hold
 1. Every instruction belongs to exactly one innermost region, and regions never partly overlap.
 2. Control enters a region only at its start, and always leaves it for the same place.
 3. Nothing is called a loop unless control can really get to its start and return there.
-4. No loop is missed: every jump back belongs to a loop that `summary` counts and `find loop` reaches. A jump back is a step from A to B, by a jump or by falling through, where A can run and every path from the routine's start to A passes B. A and B may be the same.
+4. No loop is missed: every jump back belongs to a loop that `summary` counts and `find loop` reaches, unless that loop is the top itself. A jump back is a step from A to B, by a jump or by falling through, where A can run and every path from the routine's start to A passes B. A and B may be the same.
 5. What a region is said to read and change is just what its instructions read and change.
 6. Going back always restores the previous position.
 7. No answer depends on visual layout: each is one line of short, plain sentences. Only the answer to `name` may be as long as a name is.
-8. Answers come at once, and a routine of a million instructions opens within seconds, however it's nested and however its jumps are arranged.
+8. A routine of a million instructions opens within seconds, however it's nested and however its jumps are arranged. At that size, a command that follows a value or finds a register, memory, input or output answers within a quarter of a second, and the others at once.
+9. A source or a use is named exactly when some path carries the value there: none is missed, and none is made up. `needs` and `gives` are just as exact.
 
 ## Other rules
 - Values are ignored. Every test may go either way, even `bne r1, r1, top`.
@@ -22,9 +22,17 @@
 - A loop whose exits go to different places, as with an early return, runs on to where they meet. If a test before it can also skip into that code, the whole is a tangle. So is a pair of nested loops with a return in the inner one.
 - Where the smallest region that holds both ends of a jump back is a tangle, a loop starts at the instruction that it goes to. Several such jumps to one instruction make one loop, and its description names the last of them in the listing. A loop region that starts there as well is another loop. A circle with no jump back stays just a tangle.
 - Only that instruction says "A loop starts here", and not a region that begins with it. `find loop` stops there after any loop regions that begin with it.
-- A tangle says how many loops of both sorts it holds, at any depth, unless it has none.
+- A tangle says how many loops of both sorts it holds, at any depth, unless it has none. It holds one that starts at its first instruction even if the jump back comes from a larger tangle.
 - A question, a refused move, or a move to where you already are, adds nothing for `back` to undo. The history has no limit.
-- `next`, `previous` and `find` don't wrap around.
+- `next`, `previous` and `find` don't wrap around. `find` only moves on, so it never stops at a loop that is the whole routine.
+- Only r0 to r15 are traced, and only through code that can run. The caller sets them all first. An instruction reads before it sets, so a call reads and then sets r0 to r3. A return reads only its operand.
+- `gives` counts a read on a later visit to the same place. The top gives nothing, and nor does a region that never ends.
+- `sources` counts every arrival at an instruction, but only those from outside at a region. The value may still have been set inside it, on an earlier visit.
+- `uses` follows the value that a register has when control leaves, whether or not it was set here. Only at the top does it follow the caller's value.
+- A list of sources or uses has the caller first, and then each instruction once, in the listing's order. `source` and `use` number them in the same way, and don't move if the item is the caller.
+- In unreachable code, `needs`, `gives`, `sources`, `uses`, `source` and `use` say only that it can never run, whatever number is given. A value with no uses gets "Nothing later reads that value.", also for any number.
+- `find r4` goes by the outline's order and not by control, so it does stop in unreachable code.
+- A typed register is spelled as in a listing, but in either case.
 - A lone instruction that doesn't loop is a part of the region around it, and not a region, unless it's the whole routine or all of the unreachable code.
 - An endless loop's parts are those that its body would have if it ran once.
 - A branch whose two ways lead to the same instruction isn't a choice.

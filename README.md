@@ -48,6 +48,7 @@ To move:
 - `top` or `t` goes to the whole routine.
 - `line 12` and `label done` go to an instruction.
 - `find loop` goes to the next loop, inside this region or after it. It also takes `choice`, `tangle`, `sequence`, and `unreachable code` or just `unreachable`.
+- `find r4` goes to the next instruction that reads or changes r4, in the same order, even in unreachable code. It also takes `memory`, `input` and `output`.
 - `follow` or `f` goes where control goes from here. `follow 2` takes the second way.
 - `back` or `b` undoes a move, as often as you like.
 

@@ -76,6 +76,9 @@ fn destination(outline: Outline, here: Part, move: Move) -> Part {
       else fail Refusal { reason: "There is no such label." })
     :find(kind) => outline.next_of_kind(kind, here)
       else fail Refusal { reason: "There is no {kind.noun} further on." }
+    :find_access(location) => outline.next_access(location, here) else fail Refusal {
+      reason: "Nothing further on reads or changes {speech.locations(location)}.",
+    }
     :follow(way) => follow(outline, here, way)
   }
 }

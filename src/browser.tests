@@ -3,6 +3,7 @@ import ./region { Kind }
 import ./routine
 import ./samples { outline_of, random_flow, to_listing }
 import ./tour { Tour }
+import ./machine
 
 const totals: [u8] = embed "../examples/totals.asm"
 
@@ -156,6 +157,28 @@ test "a tangle's loop names its last jump in the listing, and not a loop region'
   expect last_answer(outline_of(in_loop), "label s").ends_with(" to its start from line 2.")
 }
 
+const calls = "move r0, 7 / move r4, r1 / call open / store r0, r4 / in r0 / out r0 / ret"
+const dead = "move r4, 1 / jump done / move r4, r9 / out r4 / done: out r4 / ret"
+
+test "finds the next instruction that reads or changes something" {
+  outline = outline_of(calls)
+  expect last_answer(outline, "find r0") == "Part 1 of 7. Line 1: set r0 to 7."
+  expect last_answer(outline, "find input") == "Part 3 of 7. Line 3: call open."
+  expect last_answer(outline, "find input; find input")
+    == "Part 5 of 7. Line 5: read input into r0."
+  expect last_answer(outline, "5; find memory") == "Nothing further on reads or changes memory."
+  expect last_answer(outline, "5; find output") == "Part 6 of 7. Line 6: output r0."
+  expect last_answer(outline, "5; find memory; find output; back") == last_answer(outline, "5")
+}
+
+test "finds a register in the outline's order, which ends with the unreachable code" {
+  outline = outline_of(dead)
+  expect last_answer(outline, "line 1; find r4") == "Part 3 of 4. Line 5, label done: output r4."
+  expect last_answer(outline, "line 5; find r4")
+    == "Part 1 of 2, in unreachable code. Line 3: set r4 to r9."
+  expect last_answer(outline, "line 3; find r9") == "Nothing further on reads or changes r9."
+}
+
 test "follows control to the largest part that it enters" {
   expect in_totals("line 4; follow") == in_totals("2")
   expect in_totals("line 10; follow") == in_totals("line 11")
@@ -219,7 +242,7 @@ const verbs: List<Text> = [
   "in", "in", "out", "next", "next", "previous", "top", "back", "back", "here", "where", "reads",
   "changes", "summary", "help", "find loop", "find choice", "find tangle", "find unreachable",
   "name", "follow", "part #", "line #", "label L#", "follow #", "parts", "parts #", "ways",
-  "ways #",
+  "ways #", "find r0", "find memory",
 ]
 
 fn check_speakable(said: Str) {
@@ -266,6 +289,13 @@ fn expected_landing(tour: Tour, here: Int, move: Move) -> Int? {
     }
     :find(kind) =>
       here + 1 + (try tour.stops[here + 1..].find_where(other => other.counts_as(kind)))
+    :find_access(location) => here
+      + 1
+      + (try tour.stops[here + 1..].find_where(other => {
+        if other.kind is not none { return false }
+        code = tour.listing.code[other.nodes.list()[0]]
+        (code.reads + code.changes).has(speech.locations(location))
+      }))
     :follow(way) => {
       target = try tour.ways(stop).get(way - 1)
 
@@ -296,6 +326,17 @@ test "from every place, each move lands where a slow search says" (seed: u64) {
     for kind in Kind.all { check_move(tour, here, :find(kind)) }
     for number in 0..=stop.parts.size + 1 { check_move(tour, here, :part(number)) }
     for way in 0..=tour.ways(stop).size + 1 { check_move(tour, here, :follow(way)) }
+  }
+}
+
+test "from every place, find lands on the next access that a slow search gives" (seed: u64) {
+  set_time_limit(120s)
+  tour = Tour(seed)
+  for here in 0..tour.stops.size {
+    register = machine.register(u8(here % machine.register_count))
+    for location in [machine.register(0), register, machine.memory, machine.input, machine.output] {
+      check_move(tour, here, :find_access(location))
+    }
   }
 }
 

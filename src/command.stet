@@ -1,5 +1,7 @@
 // The commands that a person can type.
+import ./machine { Locations, Register }
 import ./region { Kind }
+import ./routine
 
 pub type Command = go(Move) | ask(Question) | back | quit
 
@@ -13,6 +15,7 @@ pub type Move =
   | line(Int)
   | label(Text)
   | find(Kind)
+  | find_access(Locations)
   | follow(way: Int)
 
 pub type Question =
@@ -28,6 +31,7 @@ pub type Question =
 
 pub const help = "Move with in, out, next, previous, top, or a part's number. "
   + "Jump with line and a number, label and a name, find and a kind of region, or follow. "
+  + "Find also takes a register, memory, input or output. "
   + "Back undoes a move. Ask with here, where, parts, ways, reads, changes, name or summary. "
   + "Quit ends."
 
@@ -37,7 +41,8 @@ pub fn parse(line: [u8]) -> Command? {
   match words {
     [] => :ask(:here)
     [verb] => parse_word(verb.lower_ascii())
-    [verb, ..] if verb.lower_ascii() == "find" => :go(:find(try parse_kind(words[1..])))
+    [verb, ..] if verb.lower_ascii() == "find" =>
+      :go(try parse_find(words[1..].join(" ").lower_ascii()))
     [verb, argument] => parse_pair(verb.lower_ascii(), argument)
     else => none
   }
@@ -78,11 +83,18 @@ fn parse_pair(verb: Str, argument: Str) -> Command? {
   }
 }
 
-// A kind may be typed as it's spoken, or by its one-word name.
-fn parse_kind(words: [Str]) -> Kind? {
-  typed = words.join(" ").lower_ascii()
-  Kind.all.first_where(kind => typed == kind.noun or typed == kind.name)
+fn parse_find(typed: Str) -> Move? {
+  if parse_register(typed) is some(number) { return :find_access(machine.register(number)) }
+  match typed {
+    "memory" => :find_access(machine.memory)
+    "input" => :find_access(machine.input)
+    "output" => :find_access(machine.output)
+    // A kind may be typed as it's spoken, or by its one-word name.
+    else => :find(try Kind.all.first_where(kind => typed == kind.noun or typed == kind.name))
+  }
 }
+
+fn parse_register(word: Str) -> Register? { routine.parse_register(word.lower_ascii()) }
 
 // Answers put commas in large numbers, so a number may be typed that way too.
 fn parse_number(word: Str) -> Int? { word.replace(",", "").parse_digits(10) }
@@ -95,6 +107,10 @@ test "find takes every kind by its spoken name" {
 test parse {
   "Label Top"                 => Command.go(:label("Top"))
   "find Loop"                 => Command.go(:find(:loop))
+  "FIND R15"                  => Command.go(:find_access(machine.register(15)))
+  "find Memory"               => Command.go(:find_access(machine.memory))
+  "find r16"                  => none
+  "find r4 2"                 => none
   "find knot"                 => none
   "find"                      => none
   "find loop code"            => none

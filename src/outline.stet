@@ -178,6 +178,23 @@ pub fn Outline.next_of_kind(self, kind: Kind, from: Part) -> Part? {
   @of_kind_after(kind, from).first()
 }
 
+// Returns the first instruction that reads or changes a location, inside a part or after it.
+pub fn Outline.next_access(self, location: Locations, from: Part) -> Part? {
+  extent = @tree.extent(from)
+  first = if from is :region(_) { extent.start } else { extent.end }
+
+  // This goes in the listing's order, since hopping about a huge one is many times slower.
+  var nearest: u32? = none
+  for node, instruction in @routine.instructions {
+    at = @layout.positions[node]
+    if at >= first and instruction.reads().union(instruction.changes()).has(location) {
+      nearest = min(at, nearest else at)
+    }
+  }
+
+  :instruction(try nearest)
+}
+
 // Returns how many loops are inside a part, at any depth.
 pub fn Outline.loop_count_in(self, part: Part) -> Int {
   end = @tree.extent(part).end

@@ -176,7 +176,7 @@ fn Words.value(edit self) -> Value {
   :number(i32.of(number) else fail Problem.bad_value)
 }
 
-fn parse_register(word: [u8]) -> Register? {
+pub fn parse_register(word: [u8]) -> Register? {
   digits = try word.strip_prefix("r")
   Register.of(try digits.parse_digits(10))
 }

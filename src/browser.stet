@@ -1,8 +1,10 @@
 // Moves around an outline, and remembers the way back.
-import ./command { Command, Move, Question }
+import ./command { Command, Link, Move, Question }
+import ./machine { Register }
 import ./outline { Outline }
 import ./speech
 import ./tree { Part }
+import ./values
 
 pub type Browser {
   here: Part,
@@ -24,7 +26,7 @@ pub fn Browser.obey(edit self, outline: Outline, typed: Command) -> Text {
       if there != @here { @history.push(replace(edit @here, there)) }
     }
     :back => @here = @history.pop() else return "There is no earlier position."
-    :ask(question) => return answer(outline, @here, question)
+    :ask(question) => return answer(outline, @here, question) catch refusal { refusal.reason }
     :quit => return "Goodbye."
   }
 
@@ -80,6 +82,27 @@ fn destination(outline: Outline, here: Part, move: Move) -> Part {
       reason: "Nothing further on reads or changes {speech.locations(location)}.",
     }
     :follow(way) => follow(outline, here, way)
+    :trace(link, register, number) => linked_part(outline, here, link, register, number)
+  }
+}
+
+fn linked_part(outline: Outline, here: Part, link: Link, register: Register, number: Int) -> Part {
+  nodes = links(outline, here, link, register)
+  if not 1 <= number <= nodes.size {
+    fail Refusal { reason: speech.no_such(link.name, nodes.size) }
+  }
+
+  outline.part_for(nodes[number - 1])
+}
+
+fn links(outline: Outline, here: Part, link: Link, register: Register) -> List<u32> {
+  if not outline.is_live(here) { fail Refusal { reason: "This code can never run." } }
+  match link {
+    :use => {
+      nodes = values.uses_of(outline, here, register)
+      if nodes.is_empty() { fail Refusal { reason: "Nothing later reads that value." } }
+      nodes
+    }
   }
 }
 
@@ -115,6 +138,15 @@ fn answer(outline: Outline, here: Part, question: Question) -> Text {
     :ways(first) => speech.ways(outline, here, first)
     :reads => "Reads {speech.locations(outline.effects(here).0)}."
     :changes => "Changes {speech.locations(outline.effects(here).1)}."
+    :links(link, register, first) => {
+      speech.links(
+        outline.routine,
+        link.name,
+        register,
+        links(outline, here, link, register),
+        first,
+      )
+    }
     :name => speech.full_names(outline, here)
     :summary => speech.summary(outline)
     :help => command.help

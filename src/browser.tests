@@ -69,13 +69,13 @@ test "finds unreachable code by the name that it's spoken by" {
   expect last_answer(outline, "{find}; {find}; back") == last_answer(outline, "here")
 }
 
-test "finds the loop in a search with an early return" {
-  outline = outline_of(
-    "; A search. / find: move r4, 0 / ble r1, 0, none / again: add r5, r0, r4 / load r6, r5 / "
-      + "beq r6, r2, hit / add r4, r4, 1 / blt r4, r1, again / none: move r0, -1 / ret r0 / "
-      + "hit: move r0, r4 / ret r0"
-  )
+const search =
+  "; A search. / find: move r4, 0 / ble r1, 0, none / again: add r5, r0, r4 / load r6, r5 / "
+    + "beq r6, r2, hit / add r4, r4, 1 / blt r4, r1, again / none: move r0, -1 / ret r0 / "
+    + "hit: move r0, r4 / ret r0"
 
+test "finds the loop in a search with an early return" {
+  outline = outline_of(search)
   start = "Part 1 of 2. Line 4, label again: set r5 to r0 plus r4. A loop starts here. "
     + "It goes back to its start from line 8."
   expect last_answer(outline, "summary")
@@ -179,6 +179,29 @@ test "finds a register in the outline's order, which ends with the unreachable c
   expect last_answer(outline, "line 3; find r9") == "Nothing further on reads or changes r9."
 }
 
+test "lists a value's uses three at a time, and goes to one" {
+  outline = outline_of(search)
+  expect last_answer(outline, "line 7; uses r4")
+    == "Use 1: line 4, set r5 to r0 plus r4. Use 2: line 7, set r4 to r4 plus 1. "
+      + "Use 3: line 8, if r4 is less than r1, go to line 4. For more, type uses r4 4."
+  expect last_answer(outline, "line 7; uses r4 4") == "Use 4: line 11, set r0 to r4."
+  expect last_answer(outline, "line 7; use r4") == last_answer(outline, "line 4")
+  expect last_answer(outline, "line 7; use r4 4; back") == last_answer(outline, "line 7")
+  expect last_answer(outline, "line 7; use r4 2; back") == last_answer(outline, "top")
+  expect last_answer(outline, "line 12; uses r0") == "Nothing later reads that value."
+}
+
+test "at the top, the uses are those of the caller's value" {
+  outline = outline_of(search)
+  expect last_answer(outline, "uses r2") == "Use 1: line 6, if r6 equals r2, go to line 11."
+  expect last_answer(outline, "uses r0") == "Use 1: line 4, set r5 to r0 plus r4."
+  expect last_answer(outline, "uses r4") == "Nothing later reads that value."
+  expect last_answer(outline_of(calls), "uses r1")
+    == "Use 1: line 2, set r4 to r1. Use 2: line 3, call open."
+  expect last_answer(outline_of("ret r1"), "uses r1") == "Use 1: line 1, return r1."
+  expect last_answer(outline_of("ret r1"), "in; uses r1") == "Nothing later reads that value."
+}
+
 test "follows control to the largest part that it enters" {
   expect in_totals("line 4; follow") == in_totals("2")
   expect in_totals("line 10; follow") == in_totals("line 11")
@@ -242,7 +265,7 @@ const verbs: List<Text> = [
   "in", "in", "out", "next", "next", "previous", "top", "back", "back", "here", "where", "reads",
   "changes", "summary", "help", "find loop", "find choice", "find tangle", "find unreachable",
   "name", "follow", "part #", "line #", "label L#", "follow #", "parts", "parts #", "ways",
-  "ways #", "find r0", "find memory",
+  "ways #", "find r0", "find memory", "uses r1", "uses r1 #", "use r1", "use r2 #",
 ]
 
 fn check_speakable(said: Str) {
@@ -296,6 +319,7 @@ fn expected_landing(tour: Tour, here: Int, move: Move) -> Int? {
         code = tour.listing.code[other.nodes.list()[0]]
         (code.reads + code.changes).has(speech.locations(location))
       }))
+    :trace(_, _, _) => panic("check_links covers this move")
     :follow(way) => {
       target = try tour.ways(stop).get(way - 1)
 
@@ -446,4 +470,43 @@ test "in every place, each question gets the answer that a slow search gives" (s
   expect whole_answer(tour, 0, "summary")
     == "The routine has {size.with_noun("instruction")}, {counts[0]}, {counts[1]} and {counts[2]}."
       + if dead_count > 0 { " {dead_count.with_noun("instruction")} can never run." } else { "" }
+}
+
+// Checks what's said of a list of r0's sources or uses. `noun` is as it begins a sentence.
+fn check_links(tour: Tour, here: Int, noun: Str, nodes: [Int]) {
+  verb = noun.lower_ascii()
+  var sentences = List<Text>()
+  for index, node in nodes {
+    line = "line {tour.listing.lines[node].with_commas()}"
+    described = whole_answer(tour, here, line)
+    expect whole_answer(tour, here, "{verb} r0 {index + 1}") == described
+    action = described.cut_text(": ").1 else panic("an instruction has an action")
+    sentences.push("{noun} {index + 1}: {line}, {action.cut('.').0}.")
+  }
+
+  refusal = if not tour.can_run(tour.stops[here]) {
+    "This code can never run."
+  } else if nodes.is_empty() {
+    "Nothing later reads that value."
+  } else {
+    "No such {verb}. This has {nodes.size.with_noun(verb)}."
+  }
+
+  expect whole_answer(tour, here, "{verb}s r0")
+    == if nodes.is_empty() { refusal } else { sentences.join(" ") }
+  for number in [0, nodes.size + 1] {
+    expect whole_answer(tour, here, "{verb}s r0 {number}") == refusal
+    expect whole_answer(tour, here, "{verb} r0 {number}") == refusal
+  }
+}
+
+test "a value's list is spoken whole, and each number leads to its item" (seed: u64) {
+  set_time_limit(120s)
+  tour = Tour(seed)
+  var rng = random.new(seed)
+  for _ in 0..8 {
+    here = rng.below(tour.stops.size)
+    stop = tour.stops[here]
+    check_links(tour, here, "Use", if tour.can_run(stop) { tour.uses_of(stop, "r0") } else { [] })
+  }
 }

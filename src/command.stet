@@ -17,6 +17,7 @@ pub type Move =
   | find(Kind)
   | find_access(Locations)
   | follow(way: Int)
+  | trace(Link, Register, number: Int)
 
 pub type Question =
   | here
@@ -25,14 +26,19 @@ pub type Question =
   | ways(first: Int)
   | reads
   | changes
+  | links(Link, Register, first: Int)
   | name
   | summary
   | help
+
+// What a value can be traced to. A case's name is the word for it.
+pub type Link = | use
 
 pub const help = "Move with in, out, next, previous, top, or a part's number. "
   + "Jump with line and a number, label and a name, find and a kind of region, or follow. "
   + "Find also takes a register, memory, input or output. "
   + "Back undoes a move. Ask with here, where, parts, ways, reads, changes, name or summary. "
+  + "Trace a value with uses or use, and a register. "
   + "Quit ends."
 
 // Spacing doesn't matter, and case only does in a label. Returns none if the line isn't a command.
@@ -44,6 +50,7 @@ pub fn parse(line: [u8]) -> Command? {
     [verb, ..] if verb.lower_ascii() == "find" =>
       :go(try parse_find(words[1..].join(" ").lower_ascii()))
     [verb, argument] => parse_pair(verb.lower_ascii(), argument)
+    [verb, register, number] => parse_trace(verb.lower_ascii(), register, try parse_number(number))
     else => none
   }
 }
@@ -79,6 +86,15 @@ fn parse_pair(verb: Str, argument: Str) -> Command? {
     "line" => :go(:line(try parse_number(argument)))
     "label" => :go(:label(argument))
     "follow" | "f" => :go(:follow(try parse_number(argument)))
+    else => parse_trace(verb, argument, 1)
+  }
+}
+
+fn parse_trace(verb: Str, word: Str, number: Int) -> Command? {
+  register = try parse_register(word)
+  match verb {
+    "uses" => :ask(:links(:use, register, number))
+    "use" => :go(:trace(:use, register, number))
     else => none
   }
 }
@@ -115,6 +131,13 @@ test parse {
   "find"                      => none
   "find loop code"            => none
   "find unreachable code now" => none
+  "USES R4 1,000"             => Command.ask(:links(:use, 4, 1000))
+  "use r0"                    => Command.go(:trace(:use, 0, 1))
+  "uses"                      => none
+  "uses r16"                  => none
+  "use 2"                     => none
+  "use r4 r5"                 => none
+  "use r4 1 2"                => none
   " NEXT\t"                   => Command.go(:next)
   "b"                         => Command.back
   ""                          => Command.ask(:here)

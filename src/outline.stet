@@ -8,12 +8,14 @@ import ./region { Kind, Region, survey }
 import ./routine { Routine }
 import ./rules { can_return_to, is_jump_back }
 import ./spans
+import ./trails { Trails }
 import ./tree { Extent, Part, Tree }
 
 pub type Outline {
   pub readonly routine: Routine,
   pub readonly tree: Tree,
   pub readonly regions: List<Region>,  // By the tree's numbers.
+  pub readonly trails: Trails,
   layout: Layout,
   in_order: List<u32> = [],  // The regions in reading order, where each comes before its parts.
   // The same, for each kind. The loops include the instructions where a tangle's loops start.
@@ -62,7 +64,8 @@ pub fn Outline.new(take routine: Routine) -> Outline {
 
   ranks = finishing_ranks(routine.flow)
   regions = survey(routine, layout, tree, found, ranks)
-  var outline = Outline { routine, tree, regions, layout }
+  trails = Trails(routine, layout)
+  var outline = Outline { routine, tree, regions, trails, layout }
   outline.mark_exit_paths(ranks)
   outline.index_regions()
   if outline.count_of(:tangle) > 0 { outline.add_loops_in_tangles(dominated_ends) }
@@ -141,6 +144,8 @@ pub fn Outline.start_of(self, part: Part) -> u32 { @layout.nodes[@tree.extent(pa
 pub fn Outline.part_for(self, instruction: u32) -> Part {
   :instruction(@layout.positions[instruction])
 }
+
+pub fn Outline.is_live(self, part: Part) -> Bool { @tree.extent(part).start < @layout.live_count }
 
 // Returns what a part reads, and what it changes.
 pub fn Outline.effects(self, part: Part) -> (Locations, Locations) {

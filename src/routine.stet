@@ -35,6 +35,11 @@ pub data Mistake { line: Int?, problem: Problem }
 
 pub fn Routine.is_caller(self, node: u32) -> Bool { node == @instructions.size }
 
+// For a node that may be the caller, which then reads and changes nothing.
+pub fn Routine.instruction_or_nop(self, node: u32) -> Instruction {
+  @instructions.get(node) else :nop
+}
+
 pub fn Routine.label_of(self, instruction: u32) -> Str? {
   at = @labeled.partition_point(labeled => labeled < instruction)
   if @labeled.get(at) == instruction { @labels.key_at(at) } else { none }

@@ -1,5 +1,5 @@
 // Puts the outline into short sentences, with no symbols that a screen reader might skip.
-import ./machine { Instruction, Locations, Value }
+import ./machine { Instruction, Locations, Register, Value }
 import ./outline { Outline }
 import ./region { Kind, Region }
 import ./routine { Routine }
@@ -13,6 +13,7 @@ const spoken_name_size = 40
 
 // A longer list is read out a page at a time.
 const page_size = 5
+const link_page_size = 3
 
 const spoken_parent_count = 3
 
@@ -135,7 +136,7 @@ pub fn surroundings(outline: Outline, part: Part) -> Text {
 pub fn parts(outline: Outline, part: Part, first: Int) -> Text {
   inner = outline.tree.parts(part)
   if inner.is_empty() { return no_parts }
-  page("part", inner.size, first, index => title(outline, inner[index]))
+  page("part", "parts", page_size, inner.size, first, index => title(outline, inner[index]))
 }
 
 // Says where control can go from a part.
@@ -143,7 +144,7 @@ pub fn ways(outline: Outline, part: Part, first: Int) -> Text {
   targets = outline.ways(part)
   if targets.is_empty() { return no_ways }
   instruction = outline.routine.instructions[outline.start_of(part)]
-  page("way", targets.size, first, index => {
+  page("way", "ways", page_size, targets.size, first, index => {
     target = targets[index]
     condition = way_condition(instruction, index, targets.size)
     if outline.routine.is_caller(target) { return "return to the caller" }
@@ -161,17 +162,24 @@ fn way_condition(instruction: Instruction, index: Int, way_count: Int) -> Text {
   }
 }
 
-// Reads out a few of a list's items, from the one numbered `first`, and says how to hear the next.
-fn page(noun: Str, count: Int, first: Int, item: fn(Int) -> Text) -> Text {
+// Lists the instructions that a register's value was traced to.
+pub fn links(routine: Routine, noun: Str, register: Register, nodes: [u32], first: Int) -> Text {
+  page(noun, "{noun}s r{register}", link_page_size, nodes.size, first, index => {
+    "{line_of(routine, nodes[index])}, {action(routine, nodes[index])}"
+  })
+}
+
+// Reads out `size` of a list's items, from the one numbered `first`, and says how to hear the next.
+fn page(noun: Str, command: Str, size: Int, count: Int, first: Int, item: fn(Int) -> Text) -> Text {
   if not 1 <= first <= count { return no_such(noun, count) }
-  next = min(first + page_size, count + 1)
+  next = min(first + size, count + 1)
   var sentences = List<Text>()
   for number in first..next {
     sentences.push("{capitalized(noun)} {number.with_commas()}: {item(number - 1)}.")
   }
 
   if next <= count {
-    sentences.push("For more, type {noun}s {next.with_commas()}.")
+    sentences.push("For more, type {command} {next.with_commas()}.")
   }
 
   sentences.join(" ")

@@ -105,3 +105,24 @@ pub fn Tour.locations(self, stop: Stop, max_named: Int, used: fn(Code) -> List<T
   last = names.pop() else return "nothing"
   if names.is_empty() { last } else { "{names.join(", ")} and {last}" }
 }
+
+pub fn Tour.can_run(self, stop: Stop) -> Bool { stop.nodes.has_any(@live) }
+
+// Returns the instructions where control can arrive from `starts` before a register is set again.
+fn Tour.arrivals(self, name: Text, starts: [Int]) -> Nodes {
+  var found = Nodes(), pending = copy starts
+  while pending.pop() is some(node) {
+    if node == @listing.flow.size or not found.add(node) { continue }
+    if not @listing.code[node].changes.has(name) { pending.extend(@listing.flow[node]) }
+  }
+
+  found
+}
+
+pub fn Tour.uses_of(self, stop: Stop, name: Text) -> List<Int> {
+  starts: List<Int> = if stop.parent is none { [0] } else { @ways(stop) }
+  @arrivals(name, starts)
+    .iter()
+    .map(node => Int(node))
+    .filter(node => @listing.code[node].reads.has(name))
+}

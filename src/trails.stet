@@ -1,0 +1,73 @@
+// Follows a register's value along the flow of control, until it's set again.
+import graph { Graph }
+import ./layout { Layout }
+import ./machine { Locations, Register }
+import ./routine { Routine }
+
+// A copy of the live code's flow that's quick to search. It numbers the nodes by *rank*, which is
+// their place in reverse postorder, so that a long path mostly runs through neighboring memory. By
+// the listing's numbers, one search of a million shuffled jumps takes a third of a second.
+pub type Trails {
+  ranking: Layout,
+  // The rest go by rank.
+  forward: Graph,
+  changes: List<Locations>,
+}
+
+pub fn Trails.new(routine: Routine, layout: Layout) -> Trails {
+  flow = routine.flow
+
+  // allow(slow-guard): it checks just one node.
+  live = flow.postorder([0]).reversed().filter(node => not routine.is_caller(node))
+  ranking = Layout(live, layout.positions.map(at => at < layout.live_count))
+  var steps = List<(Int, Int)>()
+  for rank in 0..ranking.live_count {
+    for to in flow.successors(ranking.nodes[rank]) { steps.push((rank, ranking.positions[to])) }
+  }
+
+  forward = Graph.from_edges(flow.node_count, steps) else panic("the steps are the flow's")
+  changes = ranking.nodes.map(node => routine.instruction_or_nop(node).changes())
+  Trails { ranking, forward, changes }
+}
+
+// How far a register's value has been followed.
+pub type Search {
+  trails: read Trails,
+  register: Register,
+  is_reached: List<Bool>,   // By rank.
+  reached: List<u32> = [],  // The same ranks, in the order that they were found.
+}
+
+pub fn Trails.search(self, register: Register) -> Search {
+  Search { trails: self, register, is_reached: List.filled(@ranking.nodes.size, false) }
+}
+
+pub fn Search.has_reached(self, node: u32) -> Bool { @is_reached[@trails.ranking.positions[node]] }
+
+// How far ahead in its queue a search asks for the memory that it will need.
+const lookahead = 8
+
+// Goes on from these nodes. It reaches an instruction that sets the register, but doesn't pass it.
+pub fn Search.follow(edit self, starts: [u32]) {
+  steps = @trails.forward
+  var next = @reached.size
+  for node in starts {
+    reach(@trails.ranking.positions[node], edit @is_reached, edit @reached)
+  }
+
+  while next < @reached.size {
+    if @reached.get(next + lookahead) is some(later) {
+      steps.successors(later).prefetch(0)
+      @trails.changes.prefetch(later)
+    }
+
+    from = @reached[next]
+    next += 1
+    if @trails.changes[from].has(machine.register(@register)) { continue }
+    for to in steps.successors(from) { reach(to, edit @is_reached, edit @reached) }
+  }
+}
+
+inline fn reach(rank: u32, edit is_reached: [Bool], edit reached: List<u32>) {
+  if not replace(edit is_reached[rank], true) { reached.push(rank) }
+}

@@ -10,7 +10,7 @@ import ./routine { Routine }
 pub type Trails {
   ranking: Layout,
   // The rest go by rank.
-  forward: Graph,
+  forward: Steps,
   changes: List<Locations>,
 }
 
@@ -25,9 +25,27 @@ pub fn Trails.new(routine: Routine, layout: Layout) -> Trails {
     for to in flow.successors(ranking.nodes[rank]) { steps.push((rank, ranking.positions[to])) }
   }
 
-  forward = Graph.from_edges(flow.node_count, steps) else panic("the steps are the flow's")
+  forward = Steps(flow.node_count, steps)
   changes = ranking.nodes.map(node => routine.instruction_or_nop(node).changes())
   Trails { ranking, forward, changes }
+}
+
+// Some paths hop about however they're numbered. `onward` lets a search fetch a node's edges while
+// it looks up where they are, so that each hop waits for memory once and not twice.
+type Steps {
+  graph: Graph,
+  onward: List<u32>,  // For each edge, its target's first edge.
+}
+
+fn Steps.new(node_count: Size, edges: [(Int, Int)]) -> Steps {
+  graph = Graph.from_edges(node_count, edges) else panic("the edges are those of a flow graph")
+  onward = graph.targets.map(to => u32(graph.first_edge(to)))
+  Steps { graph, onward }
+}
+
+fn Steps.prefetch(self, edge: Int) {
+  @graph.targets.prefetch(edge)
+  @onward.prefetch(edge)
 }
 
 // How far a register's value has been followed.
@@ -52,22 +70,27 @@ pub fn Search.follow(edit self, starts: [u32]) {
   steps = @trails.forward
   var next = @reached.size
   for node in starts {
-    reach(@trails.ranking.positions[node], edit @is_reached, edit @reached)
+    rank = @trails.ranking.positions[node]
+    if not replace(edit @is_reached[rank], true) { @reached.push(rank) }
   }
 
   while next < @reached.size {
     if @reached.get(next + lookahead) is some(later) {
-      steps.successors(later).prefetch(0)
+      steps.prefetch(steps.graph.first_edge(later))
       @trails.changes.prefetch(later)
     }
 
     from = @reached[next]
     next += 1
     if @trails.changes[from].has(machine.register(@register)) { continue }
-    for to in steps.successors(from) { reach(to, edit @is_reached, edit @reached) }
-  }
-}
+    for way, to in steps.graph.successors(from) {
+      if replace(edit @is_reached[to], true) { continue }
+      is_due_soon = @reached.size - next < lookahead
+      if is_due_soon {
+        steps.prefetch(steps.onward[steps.graph.first_edge(from) + way])
+      }
 
-inline fn reach(rank: u32, edit is_reached: [Bool], edit reached: List<u32>) {
-  if not replace(edit is_reached[rank], true) { reached.push(rank) }
+      @reached.push(to)
+    }
+  }
 }

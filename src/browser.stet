@@ -92,12 +92,18 @@ fn linked_part(outline: Outline, here: Part, link: Link, register: Register, num
     fail Refusal { reason: speech.no_such(link.name, nodes.size) }
   }
 
-  outline.part_for(nodes[number - 1])
+  node = nodes[number - 1]
+  if outline.routine.is_caller(node) {
+    fail Refusal { reason: "That value comes from the caller." }
+  }
+
+  outline.part_for(node)
 }
 
 fn links(outline: Outline, here: Part, link: Link, register: Register) -> List<u32> {
   if not outline.is_live(here) { fail Refusal { reason: "This code can never run." } }
   match link {
+    :source => values.sources_of(outline, here, register)
     :use => {
       nodes = values.uses_of(outline, here, register)
       if nodes.is_empty() { fail Refusal { reason: "Nothing later reads that value." } }

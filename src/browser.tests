@@ -202,6 +202,59 @@ test "at the top, the uses are those of the caller's value" {
   expect last_answer(outline_of("ret r1"), "in; uses r1") == "Nothing later reads that value."
 }
 
+test "lists a value's sources, with the caller first" {
+  outline = outline_of(
+    "switch r1, a, b, c, d, done / a: move r5, 10 / jump done / b: in r5 / jump done / "
+      + "c: load r5, r5 / jump done / d: mul r5, r5, r5 / done: out r5 / ret r5"
+  )
+
+  expect last_answer(outline, "line 9; sources r5")
+    == "Source 1: the caller. Source 2: line 2, set r5 to 10. "
+      + "Source 3: line 4, read input into r5. For more, type sources r5 4."
+  expect last_answer(outline, "line 9; SOURCES R5 4")
+    == "Source 4: line 6, load r5 from memory at r5. Source 5: line 8, set r5 to r5 times r5."
+  expect last_answer(outline, "line 9; {each("sources r5 1,000", "source r5 0")}")
+    == "No such source. This has 5 sources."
+  expect last_answer(outline, "line 9; use r5 2") == "No such use. This has 1 use."
+  expect last_answer(outline, "line 9; source r5 3") == last_answer(outline, "line 4")
+  expect last_answer(outline, "line 9; source r5") == "That value comes from the caller."
+  expect last_answer(outline, "line 9; source r5; back") == last_answer(outline, "top")
+}
+
+const grid = "grid: move r4, 0 / row: nop / cell: add r4, r4, 1 / blt r4, r1, cell / "
+  + "sub r2, r2, 1 / bgt r2, 0, row / ret 0"
+
+const trap = "top: sub r1, r1, 1 / bgt r1, 0, top / beq r2, 0, fine / move r6, 1 / hang: out r6 / "
+  + "jump hang / fine: ret r6"
+
+test "a region's sources come from outside it, and an instruction's from anywhere" {
+  expect last_answer(outline_of(grid), "find loop; sources r4") == "Source 1: line 1, set r4 to 0."
+  expect last_answer(outline_of(grid), "find loop; find loop; sources r4")
+    == "Source 1: line 1, set r4 to 0. Source 2: line 3, set r4 to r4 plus 1."
+  expect last_answer(outline_of(trap), "{each("top", "in", "line 7")}; sources {each("r2", "r6")}")
+    == "Source 1: the caller."
+  expect last_answer(outline_of(trap), "in; sources r1") == "Source 1: the caller."
+  expect last_answer(outline_of(trap), "in; in; sources r1")
+    == "Source 1: the caller. Source 2: line 1, set r1 to r1 minus 1."
+}
+
+test "a call reads and then sets r0 to r3" {
+  outline = outline_of(calls)
+  expect last_answer(outline, "3; sources r0") == "Source 1: line 1, set r0 to 7."
+  expect last_answer(outline, "3; uses r0") == "Use 1: line 4, store r0 in memory at r4."
+  expect last_answer(outline, "3; use r1 2") == "Nothing later reads that value."
+  expect last_answer(outline, "4; sources r1") == "Source 1: line 3, call open."
+  expect last_answer(outline, "4; sources r4") == "Source 1: line 2, set r4 to r1."
+}
+
+test "unreachable code plays no part in where a value goes" {
+  outline = outline_of(dead)
+  expect last_answer(outline, "line 1; uses r4") == "Use 1: line 5, output r4."
+  expect last_answer(outline, "line 5; sources r4") == "Source 1: line 1, set r4 to 1."
+  asked = each("sources r4", "source r9 7", "uses r4", "use r4")
+  expect last_answer(outline, "{each("line 3", "2")}; {asked}") == "This code can never run."
+}
+
 test "follows control to the largest part that it enters" {
   expect in_totals("line 4; follow") == in_totals("2")
   expect in_totals("line 10; follow") == in_totals("line 11")
@@ -265,7 +318,8 @@ const verbs: List<Text> = [
   "in", "in", "out", "next", "next", "previous", "top", "back", "back", "here", "where", "reads",
   "changes", "summary", "help", "find loop", "find choice", "find tangle", "find unreachable",
   "name", "follow", "part #", "line #", "label L#", "follow #", "parts", "parts #", "ways",
-  "ways #", "find r0", "find memory", "uses r1", "uses r1 #", "use r1", "use r2 #",
+  "ways #", "find r0", "find memory", "sources r1", "sources r0 #", "source r1", "source r2 #",
+  "uses r1", "uses r1 #", "use r1", "use r2 #",
 ]
 
 fn check_speakable(said: Str) {
@@ -477,6 +531,13 @@ fn check_links(tour: Tour, here: Int, noun: Str, nodes: [Int]) {
   verb = noun.lower_ascii()
   var sentences = List<Text>()
   for index, node in nodes {
+    if node == tour.listing.flow.size {
+      expect whole_answer(tour, here, "{verb} r0 {index + 1}")
+        == "That value comes from the caller."
+      sentences.push("{noun} {index + 1}: the caller.")
+      continue
+    }
+
     line = "line {tour.listing.lines[node].with_commas()}"
     described = whole_answer(tour, here, line)
     expect whole_answer(tour, here, "{verb} r0 {index + 1}") == described
@@ -503,10 +564,12 @@ fn check_links(tour: Tour, here: Int, noun: Str, nodes: [Int]) {
 test "a value's list is spoken whole, and each number leads to its item" (seed: u64) {
   set_time_limit(120s)
   tour = Tour(seed)
+  settings = tour.settings("r0")
   var rng = random.new(seed)
   for _ in 0..8 {
     here = rng.below(tour.stops.size)
     stop = tour.stops[here]
+    check_links(tour, here, "Source", tour.sources_of(stop, settings))
     check_links(tour, here, "Use", if tour.can_run(stop) { tour.uses_of(stop, "r0") } else { [] })
   }
 }

@@ -32,13 +32,13 @@ pub type Question =
   | help
 
 // What a value can be traced to. A case's name is the word for it.
-pub type Link = | use
+pub type Link = source | use
 
 pub const help = "Move with in, out, next, previous, top, or a part's number. "
   + "Jump with line and a number, label and a name, find and a kind of region, or follow. "
   + "Find also takes a register, memory, input or output. "
   + "Back undoes a move. Ask with here, where, parts, ways, reads, changes, name or summary. "
-  + "Trace a value with uses or use, and a register. "
+  + "Trace a value with sources, source, uses or use, and a register. "
   + "Quit ends."
 
 // Spacing doesn't matter, and case only does in a label. Returns none if the line isn't a command.
@@ -93,6 +93,8 @@ fn parse_pair(verb: Str, argument: Str) -> Command? {
 fn parse_trace(verb: Str, word: Str, number: Int) -> Command? {
   register = try parse_register(word)
   match verb {
+    "sources" => :ask(:links(:source, register, number))
+    "source" => :go(:trace(:source, register, number))
     "uses" => :ask(:links(:use, register, number))
     "use" => :go(:trace(:use, register, number))
     else => none
@@ -138,6 +140,9 @@ test parse {
   "use 2"                     => none
   "use r4 r5"                 => none
   "use r4 1 2"                => none
+  "Source r4 2"               => Command.go(:trace(:source, 4, 2))
+  "sources"                   => none
+  "sources memory"            => none
   " NEXT\t"                   => Command.go(:next)
   "b"                         => Command.back
   ""                          => Command.ask(:here)

@@ -16,7 +16,7 @@ pub type Outline {
   pub readonly tree: Tree,
   pub readonly regions: List<Region>,  // By the tree's numbers.
   pub readonly trails: Trails,
-  layout: Layout,
+  pub readonly layout: Layout,
   in_order: List<u32> = [],  // The regions in reading order, where each comes before its parts.
   // The same, for each kind. The loops include the instructions where a tangle's loops start.
   by_kind: List<List<Part>> = [],

@@ -162,10 +162,12 @@ fn way_condition(instruction: Instruction, index: Int, way_count: Int) -> Text {
   }
 }
 
-// Lists the instructions that a register's value was traced to.
+// Lists what a register's value was traced to.
 pub fn links(routine: Routine, noun: Str, register: Register, nodes: [u32], first: Int) -> Text {
   page(noun, "{noun}s r{register}", link_page_size, nodes.size, first, index => {
-    "{line_of(routine, nodes[index])}, {action(routine, nodes[index])}"
+    node = nodes[index]
+    if routine.is_caller(node) { return "the caller" }
+    "{line_of(routine, node)}, {action(routine, node)}"
   })
 }
 

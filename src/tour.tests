@@ -126,3 +126,33 @@ pub fn Tour.uses_of(self, stop: Stop, name: Text) -> List<Int> {
     .map(node => Int(node))
     .filter(node => @listing.code[node].reads.has(name))
 }
+
+// Follows each setting of a register forward. Returns the node that sets it, with the caller first,
+// and the instructions that control can leave with that value.
+pub fn Tour.settings(self, name: Text) -> List<(Int, Nodes)> {
+  setters = Nodes.of(@live.list().filter(node => {
+    @listing.code.get(node) is some(code) and code.changes.has(name)
+  }))
+
+  var found: List<(Int, Nodes)> = [(@listing.flow.size, without(@arrivals(name, [0]), setters))]
+  for node in setters.iter() {
+    var left = without(@arrivals(name, @listing.flow[node]), setters)
+    left.add(node)
+    found.push((node, left))
+  }
+
+  found
+}
+
+pub fn Tour.sources_of(self, stop: Stop, settings: [(Int, Nodes)]) -> List<Int> {
+  var ways_in = Nodes()
+  for from, targets in @listing.flow {
+    is_outside = stop.kind is none or not stop.nodes.has(from)
+    if is_outside and targets.any(to => stop.nodes.has(to)) { ways_in.add(from) }
+  }
+
+  settings.filter_map(((setter, left)) => {
+    is_at_start = setter == @listing.flow.size and stop.nodes.has(0)
+    if is_at_start or left.has_any(ways_in) { setter } else { none }
+  })
+}

@@ -11,6 +11,7 @@ pub type Trails {
   ranking: Layout,
   // The rest go by rank.
   forward: Steps,
+  backward: Steps,
   changes: List<Locations>,
 }
 
@@ -26,8 +27,15 @@ pub fn Trails.new(routine: Routine, layout: Layout) -> Trails {
   }
 
   forward = Steps(flow.node_count, steps)
+  for edit step in steps { step = (step.1, step.0) }
+  backward = Steps(flow.node_count, steps)
   changes = ranking.nodes.map(node => routine.instruction_or_nop(node).changes())
-  Trails { ranking, forward, changes }
+  Trails { ranking, forward, backward, changes }
+}
+
+// Returns the live instructions that lead straight to a node.
+pub fn Trails.predecessors(self, node: u32) -> List<u32> {
+  @backward.graph.successors(@ranking.positions[node]).map(rank => @ranking.nodes[rank])
 }
 
 // Some paths hop about however they're numbered. `onward` lets a search fetch a node's edges while
@@ -48,16 +56,19 @@ fn Steps.prefetch(self, edge: Int) {
   @onward.prefetch(edge)
 }
 
+pub type Direction = forward | backward
+
 // How far a register's value has been followed.
 pub type Search {
   trails: read Trails,
+  direction: Direction,
   register: Register,
   is_reached: List<Bool>,   // By rank.
   reached: List<u32> = [],  // The same ranks, in the order that they were found.
 }
 
-pub fn Trails.search(self, register: Register) -> Search {
-  Search { trails: self, register, is_reached: List.filled(@ranking.nodes.size, false) }
+pub fn Trails.search(self, direction: Direction, register: Register) -> Search {
+  Search { trails: self, direction, register, is_reached: List.filled(@ranking.nodes.size, false) }
 }
 
 pub fn Search.has_reached(self, node: u32) -> Bool { @is_reached[@trails.ranking.positions[node]] }
@@ -67,7 +78,7 @@ const lookahead = 8
 
 // Goes on from these nodes. It reaches an instruction that sets the register, but doesn't pass it.
 pub fn Search.follow(edit self, starts: [u32]) {
-  steps = @trails.forward
+  steps = if @direction is :forward { @trails.forward } else { @trails.backward }
   var next = @reached.size
   for node in starts {
     rank = @trails.ranking.positions[node]

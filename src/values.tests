@@ -3,10 +3,14 @@ import ./tour { Tour }
 fn check_answers(tour: Tour, registers: [Register]) {
   for register in registers {
     name = "r{register}"
+    settings = tour.settings(name)
     for stop in tour.stops {
       if not tour.can_run(stop) { continue }
-      found = uses_of(tour.outline, stop.part, register).map(node => Int(node))
-      expect (name, stop.part, found) == (name, stop.part, tour.uses_of(stop, name))
+      asked = (name, stop.part)
+      sources = sources_of(tour.outline, stop.part, register).map(node => Int(node))
+      expect (asked, sources) == (asked, tour.sources_of(stop, settings))
+      readers = uses_of(tour.outline, stop.part, register).map(node => Int(node))
+      expect (asked, readers) == (asked, tour.uses_of(stop, name))
     }
   }
 }

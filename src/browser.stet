@@ -101,7 +101,7 @@ fn linked_part(outline: Outline, here: Part, link: Link, register: Register, num
 }
 
 fn links(outline: Outline, here: Part, link: Link, register: Register) -> List<u32> {
-  if not outline.is_live(here) { fail Refusal { reason: "This code can never run." } }
+  check_live(outline, here)
   match link {
     :source => values.sources_of(outline, here, register)
     :use => {
@@ -110,6 +110,10 @@ fn links(outline: Outline, here: Part, link: Link, register: Register) -> List<u
       nodes
     }
   }
+}
+
+fn check_live(outline: Outline, here: Part) {
+  if not outline.is_live(here) { fail Refusal { reason: "This code can never run." } }
 }
 
 fn follow(outline: Outline, here: Part, way: Int) -> Part {
@@ -144,6 +148,10 @@ fn answer(outline: Outline, here: Part, question: Question) -> Text {
     :ways(first) => speech.ways(outline, here, first)
     :reads => "Reads {speech.locations(outline.effects(here).0)}."
     :changes => "Changes {speech.locations(outline.effects(here).1)}."
+    :gives => {
+      check_live(outline, here)
+      "Gives {speech.locations(values.gives(outline, here))}."
+    }
     :links(link, register, first) => {
       speech.links(
         outline.routine,

@@ -67,6 +67,15 @@ pub fn Locations.union(self, other: Locations) -> Locations {
   Locations { bits: @bits | other.bits }
 }
 
+pub fn registers_where(is_chosen: fn(Register) -> Bool) -> Locations {
+  var chosen = nowhere
+  for number in 0..u8(register_count) {
+    if is_chosen(number) { chosen = chosen.union(register(number)) }
+  }
+
+  chosen
+}
+
 pub fn Locations.has(self, other: Locations) -> Bool { (@bits & other.bits) == other.bits }
 
 fn Value.reads(self) -> Locations {

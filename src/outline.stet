@@ -1,5 +1,6 @@
 // A routine's regions, with what kind each is and what it reads and changes.
 import graph { Graph }
+import ./demand { Demand }
 import ./jumps
 import ./layout { Layout }
 import ./machine { Locations }
@@ -16,6 +17,7 @@ pub type Outline {
   pub readonly tree: Tree,
   pub readonly regions: List<Region>,  // By the tree's numbers.
   pub readonly trails: Trails,
+  pub readonly demands: List<Demand>,  // By register.
   pub readonly layout: Layout,
   in_order: List<u32> = [],  // The regions in reading order, where each comes before its parts.
   // The same, for each kind. The loops include the instructions where a tangle's loops start.
@@ -65,7 +67,8 @@ pub fn Outline.new(take routine: Routine) -> Outline {
   ranks = finishing_ranks(routine.flow)
   regions = survey(routine, layout, tree, found, ranks)
   trails = Trails(routine, layout)
-  var outline = Outline { routine, tree, regions, trails, layout }
+  demands = List.filled_by(machine.register_count, number => Demand(routine, trails, u8(number)))
+  var outline = Outline { routine, tree, regions, trails, demands, layout }
   outline.mark_exit_paths(ranks)
   outline.index_regions()
   if outline.count_of(:tangle) > 0 { outline.add_loops_in_tangles(dominated_ends) }

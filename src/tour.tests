@@ -144,6 +144,20 @@ pub fn Tour.settings(self, name: Text) -> List<(Int, Nodes)> {
   found
 }
 
+// Whether a value that's set in a stop can leave it, and then be read.
+pub fn Tour.gives(self, stop: Stop, name: Text, settings: [(Int, Nodes)]) -> Bool {
+  var left = Nodes()
+  for (setter, nodes) in settings {
+    if stop.nodes.has(setter) { left.add_all(nodes) }
+  }
+
+  onward = model.targets_of(@listing.flow, both(left, stop.nodes))
+  outside = if stop.kind is none { onward } else { without(onward, stop.nodes) }
+  @arrivals(name, outside.iter().map(node => Int(node)))
+    .iter()
+    .any(node => @listing.code[node].reads.has(name))
+}
+
 pub fn Tour.sources_of(self, stop: Stop, settings: [(Int, Nodes)]) -> List<Int> {
   var ways_in = Nodes()
   for from, targets in @listing.flow {

@@ -4,6 +4,17 @@ import ./outline { Outline }
 import ./trails { Search }
 import ./tree { Part }
 
+// Returns the registers whose value can be set in a part, leave it, and then be read.
+//
+// If control can leave a part for more code, it can get there from each of the part's instructions,
+// since an endless loop counts as a return. So whatever is set inside can leave.
+pub fn gives(outline: Outline, part: Part) -> Locations {
+  machine.registers_where(register => {
+    outline.effects(part).1.has(machine.register(register))
+      and outline.ways(part).any(to => outline.demands[register].is_wanted_at(to))
+  })
+}
+
 // Returns what may have set a register last when control arrives at a part: first the caller, and
 // then instructions in the listing's order.
 pub fn sources_of(outline: Outline, part: Part, register: Register) -> List<u32> {

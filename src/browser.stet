@@ -148,6 +148,10 @@ fn answer(outline: Outline, here: Part, question: Question) -> Text {
     :ways(first) => speech.ways(outline, here, first)
     :reads => "Reads {speech.locations(outline.effects(here).0)}."
     :changes => "Changes {speech.locations(outline.effects(here).1)}."
+    :needs => {
+      check_live(outline, here)
+      "Needs {speech.locations(values.needs(outline, here))}."
+    }
     :gives => {
       check_live(outline, here)
       "Gives {speech.locations(values.gives(outline, here))}."

@@ -238,6 +238,17 @@ test "a region's sources come from outside it, and an instruction's from anywher
     == "Source 1: the caller. Source 2: line 1, set r1 to r1 minus 1."
 }
 
+test "needs what's read before it's set, and before control leaves" {
+  expect in_totals("needs") == "Needs r0 and r1."
+  expect in_totals("2; needs") == "Needs r0, r1 and r4."
+  expect in_totals("2; 2; needs") == "Needs r0 and r4."
+  expect last_answer(outline_of(search), "needs") == "Needs r0, r1 and r2."
+  expect last_answer(outline_of(grid), "line 3; needs") == "Needs r4."
+  expect last_answer(outline_of(dead), "needs") == "Needs nothing."
+  expect last_answer(outline_of(trap), "needs") == "Needs r1, r2 and r6."
+  expect last_answer(outline_of(trap), "line 4; out; needs") == "Needs nothing."
+}
+
 test "gives what's set here and read later, even on another visit" {
   expect in_totals("gives") == "Gives nothing."
   expect in_totals("1; gives") == "Gives r1 and r4."
@@ -252,6 +263,8 @@ test "gives what's set here and read later, even on another visit" {
 
 test "a call reads and then sets r0 to r3" {
   outline = outline_of(calls)
+  expect last_answer(outline, "needs") == "Needs r1, r2 and r3."
+  expect last_answer(outline, "3; needs") == "Needs r0, r1, r2 and r3."
   expect last_answer(outline, "3; gives") == "Gives r0."
   expect last_answer(outline, "3; sources r0") == "Source 1: line 1, set r0 to 7."
   expect last_answer(outline, "3; uses r0") == "Use 1: line 4, store r0 in memory at r4."
@@ -264,7 +277,7 @@ test "unreachable code plays no part in where a value goes" {
   outline = outline_of(dead)
   expect last_answer(outline, "line 1; uses r4") == "Use 1: line 5, output r4."
   expect last_answer(outline, "line 5; sources r4") == "Source 1: line 1, set r4 to 1."
-  asked = each("gives", "sources r4", "source r9 7", "uses r4", "use r4")
+  asked = each("needs", "gives", "sources r4", "source r9 7", "uses r4", "use r4")
   expect last_answer(outline, "{each("line 3", "2")}; {asked}") == "This code can never run."
 }
 
@@ -331,7 +344,7 @@ const verbs: List<Text> = [
   "in", "in", "out", "next", "next", "previous", "top", "back", "back", "here", "where", "reads",
   "changes", "summary", "help", "find loop", "find choice", "find tangle", "find unreachable",
   "name", "follow", "part #", "line #", "label L#", "follow #", "parts", "parts #", "ways",
-  "ways #", "find r0", "find memory", "gives", "sources r1", "sources r0 #", "source r1",
+  "ways #", "find r0", "find memory", "needs", "gives", "sources r1", "sources r0 #", "source r1",
   "source r2 #", "uses r1", "uses r1 #", "use r1", "use r2 #",
 ]
 

@@ -26,6 +26,7 @@ pub type Question =
   | ways(first: Int)
   | reads
   | changes
+  | needs
   | gives
   | links(Link, Register, first: Int)
   | name
@@ -38,7 +39,7 @@ pub type Link = source | use
 pub const help = "Move with in, out, next, previous, top, or a part's number. "
   + "Jump with line and a number, label and a name, find and a kind of region, or follow. "
   + "Find also takes a register, memory, input or output. "
-  + "Back undoes a move. Ask with here, where, parts, ways, reads, changes, gives, name or summary. "
+  + "Back undoes a move. Ask with here, where, parts, ways, reads, changes, needs, gives, name or summary. "
   + "Trace a value with sources, source, uses or use, and a register. "
   + "Quit ends."
 
@@ -71,6 +72,7 @@ fn parse_word(verb: Str) -> Command? {
     "ways" => :ask(:ways(1))
     "reads" | "r" => :ask(:reads)
     "changes" | "c" => :ask(:changes)
+    "needs" => :ask(:needs)
     "gives" => :ask(:gives)
     "name" => :ask(:name)
     "summary" | "s" => :ask(:summary)

@@ -67,7 +67,8 @@ pub fn Outline.new(take routine: Routine) -> Outline {
   ranks = finishing_ranks(routine.flow)
   regions = survey(routine, layout, tree, found, ranks)
   trails = Trails(routine, layout)
-  demands = List.filled_by(machine.register_count, number => Demand(routine, trails, u8(number)))
+  demands =
+    List.filled_by(machine.register_count, number => Demand(routine, layout, trails, u8(number)))
   var outline = Outline { routine, tree, regions, trails, demands, layout }
   outline.mark_exit_paths(ranks)
   outline.index_regions()

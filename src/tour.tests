@@ -109,10 +109,10 @@ pub fn Tour.locations(self, stop: Stop, max_named: Int, used: fn(Code) -> List<T
 pub fn Tour.can_run(self, stop: Stop) -> Bool { stop.nodes.has_any(@live) }
 
 // Returns the instructions where control can arrive from `starts` before a register is set again.
-fn Tour.arrivals(self, name: Text, starts: [Int]) -> Nodes {
+fn Tour.arrivals(self, name: Text, starts: [Int], avoided: Nodes = Nodes()) -> Nodes {
   var found = Nodes(), pending = copy starts
   while pending.pop() is some(node) {
-    if node == @listing.flow.size or not found.add(node) { continue }
+    if node == @listing.flow.size or avoided.has(node) or not found.add(node) { continue }
     if not @listing.code[node].changes.has(name) { pending.extend(@listing.flow[node]) }
   }
 
@@ -142,6 +142,12 @@ pub fn Tour.settings(self, name: Text) -> List<(Int, Nodes)> {
   }
 
   found
+}
+
+// Whether control can enter a stop, and read a register before it sets it or leaves.
+pub fn Tour.needs(self, stop: Stop, name: Text) -> Bool {
+  outside = without(model.all_below(@listing.flow.size), stop.nodes)
+  @arrivals(name, [@start(stop)], outside).iter().any(node => @listing.code[node].reads.has(name))
 }
 
 // Whether a value that's set in a stop can leave it, and then be read.

@@ -73,6 +73,11 @@ pub fn Trails.search(self, direction: Direction, register: Register) -> Search {
 
 pub fn Search.has_reached(self, node: u32) -> Bool { @is_reached[@trails.ranking.positions[node]] }
 
+pub fn Search.reached_count(self) -> Size { @reached.size }
+
+// The nodes are numbered in the order that they were found.
+pub fn Search.reached_node(self, index: Int) -> u32 { @trails.ranking.nodes[@reached[index]] }
+
 // How far ahead in its queue a search asks for the memory that it will need.
 const lookahead = 8
 

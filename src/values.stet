@@ -4,6 +4,13 @@ import ./outline { Outline }
 import ./trails { Search }
 import ./tree { Part }
 
+// Returns the registers that control can read, once it enters a part, before it sets them or
+// leaves.
+pub fn needs(outline: Outline, part: Part) -> Locations {
+  extent = outline.tree.extent(part)
+  machine.registers_where(register => outline.demands[register].is_needed_by(extent))
+}
+
 // Returns the registers whose value can be set in a part, leave it, and then be read.
 //
 // If control can leave a part for more code, it can get there from each of the part's instructions,

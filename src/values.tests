@@ -7,6 +7,8 @@ fn check_answers(tour: Tour, registers: [Register]) {
     for stop in tour.stops {
       if not tour.can_run(stop) { continue }
       asked = (name, stop.part)
+      is_needed = needs(tour.outline, stop.part).has(machine.register(register))
+      expect (asked, is_needed) == (asked, tour.needs(stop, name))
       is_given = gives(tour.outline, stop.part).has(machine.register(register))
       expect (asked, is_given) == (asked, tour.gives(stop, name, settings))
       sources = sources_of(tour.outline, stop.part, register).map(node => Int(node))

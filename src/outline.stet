@@ -1,5 +1,6 @@
 // A routine's regions, with what kind each is and what it reads and changes.
 import graph { Graph }
+import parallel
 import ./demand { Demand }
 import ./jumps
 import ./layout { Layout }
@@ -67,8 +68,10 @@ pub fn Outline.new(take routine: Routine) -> Outline {
   ranks = finishing_ranks(routine.flow)
   regions = survey(routine, layout, tree, found, ranks)
   trails = Trails(routine, layout)
-  demands =
-    List.filled_by(machine.register_count, number => Demand(routine, layout, trails, u8(number)))
+  demands = parallel.filled_by(
+    machine.register_count,
+    number => Demand(routine, layout, trails, u8(number)),
+  )
   var outline = Outline { routine, tree, regions, trails, demands, layout }
   outline.mark_exit_paths(ranks)
   outline.index_regions()

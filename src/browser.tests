@@ -191,6 +191,18 @@ test "lists a value's uses three at a time, and goes to one" {
   expect last_answer(outline, "line 12; uses r0") == "Nothing later reads that value."
 }
 
+test "uses follow whatever value leaves, whether or not it was set here" {
+  expect in_totals("2; uses r4")
+    == "Use 1: line 12, if r4 equals 0, go to line 14. Use 2: line 13, output r4. "
+      + "Use 3: line 14, return r4."
+  expect in_totals("2; uses r0") == "Nothing later reads that value."
+  expect in_totals("2; 2; uses r1") == "Use 1: line 11, if r0 is less than r1, go to line 5."
+  expect last_answer(outline_of(grid), "find loop; find loop; uses r4")
+    == "Use 1: line 3, set r4 to r4 plus 1."
+  expect last_answer(outline_of(trap), "line 4; uses r6") == "Use 1: line 5, output r6."
+  expect last_answer(outline_of(trap), "line 4; out; uses r6") == "Nothing later reads that value."
+}
+
 test "at the top, the uses are those of the caller's value" {
   outline = outline_of(search)
   expect last_answer(outline, "uses r2") == "Use 1: line 6, if r6 equals r2, go to line 11."
@@ -228,6 +240,9 @@ const trap = "top: sub r1, r1, 1 / bgt r1, 0, top / beq r2, 0, fine / move r6, 1
   + "jump hang / fine: ret r6"
 
 test "a region's sources come from outside it, and an instruction's from anywhere" {
+  expect in_totals("2; sources r4") == "Source 1: line 2, set r4 to 0."
+  expect in_totals("2; in; sources r0")
+    == "Source 1: the caller. Source 2: line 10, set r0 to r0 plus 1."
   expect last_answer(outline_of(grid), "find loop; sources r4") == "Source 1: line 1, set r4 to 0."
   expect last_answer(outline_of(grid), "find loop; find loop; sources r4")
     == "Source 1: line 1, set r4 to 0. Source 2: line 3, set r4 to r4 plus 1."

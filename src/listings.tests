@@ -76,3 +76,25 @@ fn plain_code(a: Str, b: Str, c: Str, edit rng: Rng) -> Code {
     }
   }
 }
+
+// Writes a routine with this flow, where each node is one of `codes` and then a switch on r1.
+pub fn listing_with(flow: [List<Int>], codes: [Code]) -> Listing {
+  var listing = Listing {}
+  for node, targets in flow {
+    listing.add(["L{node}"], codes[node], [2 * node + 1])
+    text = "switch r1 {targets.map(target => "L{target}").join(" ")}"
+    listing.add([], Code { text, reads: ["r1"] }, targets.map(target => 2 * target))
+  }
+
+  listing.add(["L{flow.size}"], Code { text: "ret r0", reads: ["r0"] }, [2 * flow.size + 1])
+  listing
+}
+
+fn Listing.add(edit self, labels: List<Text>, code: Code, targets: List<Int>) {
+  for label in labels { @text.add("{label}: ") }
+  @text.add("{code.text}\n")
+  @flow.push(targets)
+  @lines.push(@flow.size)
+  @labels.push(labels)
+  @code.push(code)
+}

@@ -133,6 +133,12 @@ fn check_rules(sample: [List<Int>]) {
     expect model.entries(flow, live, nodes).list() == [start]
     exits = without(model.targets_of(flow, both(nodes, live)), nodes)
     expect exits.list() == if region.exit is some(edge) { only(edge.to).list() } else { [] }
+
+    // `gives` relies on this: if the way out leads to more code, every instruction can get there.
+    if region.exit is some(edge) and edge.to < flow.size {
+      expect nodes.iter().all(node => model.reached(flow, node).has(edge.to))
+    }
+
     if region.kind is :loop {
       expect live.has(start) and can_return(flow, start, without(whole, nodes))
     }

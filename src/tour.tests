@@ -36,7 +36,10 @@ pub fn Tour.new(seed: u64) -> Tour {
     else => random_flow(rng.next())
   }
 
-  listing = random_listing(flow, edit rng)
+  Tour.of(random_listing(flow, edit rng))
+}
+
+pub fn Tour.of(take listing: Listing) -> Tour {
   outline = Outline(routine.parse(listing.text))
   var tour = Tour { live: model.reached(listing.flow, 0), listing, outline }
   _ = tour.visit(tour.outline.tree.root(), none)

@@ -1,3 +1,6 @@
+import random
+import ./listings { Code, listing_with }
+import ./samples { each_flow, made_endless, nested_flow, random_flow }
 import ./tour { Tour }
 
 fn check_answers(tour: Tour, registers: [Register]) {
@@ -22,4 +25,35 @@ fn check_answers(tour: Tour, registers: [Register]) {
 test "in every place, the values go where a slow search says" (seed: u64, register: Register) {
   set_time_limit(120s)
   check_answers(Tour(seed), [0, register])
+}
+
+// All that an instruction can do to r0.
+const codes = [
+  Code { text: "nop" },
+  Code { text: "move r0, 1", changes: ["r0"] },
+  Code { text: "store r0, 1", reads: ["r0"], changes: ["memory"] },
+  Code { text: "add r0, r0, 1", reads: ["r0"], changes: ["r0"] },
+]
+
+test "so they do in every small routine, whatever its instructions do" {
+  set_time_limit(120s)
+  for size in 1..=3 {
+    each_flow(size, flow => {
+      for number in 0..codes.size.pow(size) {
+        chosen = List.filled_by(size, node => codes[number / codes.size.pow(node) % codes.size])
+        check_answers(Tour.of(listing_with(flow, chosen)), [0])
+      }
+    })
+  }
+}
+
+test "so they do where one register is busy, even in an endless loop" (seed: u64) {
+  set_time_limit(120s)
+  var rng = random.new(seed)
+  nested = nested_flow(rng.next(), rng.between(10, 80))
+  for flow in [random_flow(rng.next()), made_endless(nested), nested] {
+    busyness = rng.float()
+    chosen = flow.map(_ => codes[if rng.chance(busyness) { rng.below(codes.size) } else { 0 }])
+    check_answers(Tour.of(listing_with(flow, chosen)), [0])
+  }
 }

@@ -67,13 +67,31 @@ pub fn Locations.union(self, other: Locations) -> Locations {
   Locations { bits: @bits | other.bits }
 }
 
-pub fn registers_where(is_chosen: fn(Register) -> Bool) -> Locations {
+pub fn registers_where(is_chosen: pure fn(Register) -> Bool) -> Locations {
+  claim every number: Register { result.has(register(number)) == is_chosen(number) }
+
   var chosen = nowhere
   for number in 0..u8(register_count) {
+    invariant every other: Register {
+      chosen.has(register(other)) == (other < number and is_chosen(other))
+    }
+
+    proof adds_one_register(chosen, number)
     if is_chosen(number) { chosen = chosen.union(register(number)) }
   }
 
   chosen
+}
+
+proof fn adds_one_register(set: Locations, added: Register) {
+  claim every other: Register {
+    set.union(register(added)).has(register(other)) == (other == added or set.has(register(other)))
+  }
+
+  prove every other in 0..u8(16) {
+    (((set.bits | (u32(1) << added)) & (u32(1) << other)) == (u32(1) << other))
+      == (other == added or (set.bits & (u32(1) << other)) == (u32(1) << other))
+  } by bits
 }
 
 pub fn Locations.has(self, other: Locations) -> Bool { (@bits & other.bits) == other.bits }

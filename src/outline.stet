@@ -38,6 +38,9 @@ pub type Outline {
   claim every number, region in @regions {
     region.is_true_of(@routine, @layout, @tree.extents[number])
   }
+  claim jumps.is_laid_out(@routine.flow, @layout)
+  claim @trails.are_of(@routine) and @demands.size == machine.register_count
+  claim every register, demand in @demands { demand.is_of(@routine, @layout, u8(register)) }
   // Where a tangle's loop starts, the jump is really a jump back, and control can get there and
   // return.
   claim every start, from in @last_jumps_back {

@@ -70,7 +70,7 @@ pub proof fn closes_a_circle(flow: Graph, layout: Layout, extent: Extent, from: 
 }
 
 // The step after which a walk stays in the region.
-spec fn last_entry(layout: Layout, extent: Extent, nodes: [u32]) -> Int {
+pub spec fn last_entry(layout: Layout, extent: Extent, nodes: [u32]) -> Int {
   (nodes.find_last_where(node => not is_in(layout, extent, node)) else -1) + 1
 }
 

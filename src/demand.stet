@@ -105,10 +105,6 @@ fn find_wanted(
 
   var before_reads = List<u32>()
   for node in 0..u32(is_reader.size) {
-    invariant every other: u32 {
-      before_reads.has(other) == (other < node and leads_to_read(routine, register, other))
-    }
-
     if routine.flow.successors(node).any(to => is_reader[to]) { before_reads.push(node) }
   }
 
@@ -143,11 +139,7 @@ fn find_reads(
 
   var search = trails.search(routine, :forward, register), found = List<Read>()
   for earliest in 0..u32(layout.live_count) {
-    invariant identical(search.routine, routine)
-      and search.direction is :forward
-      and search.register == register
     invariant are_real(found, routine, layout, register)
-    invariant covers_paths(found, routine, layout, register, earliest)
     invariant every node: u32 {
       if search.has(node) and reads(routine, node, register) {
         has_read(found, layout, node, earliest)
@@ -213,7 +205,6 @@ pub proof fn needs_are_exact(
     if shows_need(routine, layout, extent, register, walk.nodes) { demand.is_needed_by(extent) }
   } by {
     reader = walk.nodes[walk.nodes.size - 1]
-    paths.carries_along(routine, register, :forward, walk, layout.nodes[extent.start], reader)
     prove has_read(demand.reads, layout, reader, extent.start)
   }
 }

@@ -87,11 +87,6 @@ proof fn adds_one_register(set: Locations, added: Register) {
   claim every other: Register {
     set.union(register(added)).has(register(other)) == (other == added or set.has(register(other)))
   }
-
-  prove every other in 0..u8(16) {
-    (((set.bits | (u32(1) << added)) & (u32(1) << other)) == (u32(1) << other))
-      == (other == added or (set.bits & (u32(1) << other)) == (u32(1) << other))
-  } by bits
 }
 
 pub fn Locations.has(self, other: Locations) -> Bool { (@bits & other.bits) == other.bits }

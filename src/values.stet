@@ -150,9 +150,6 @@ pub fn sources_of(outline: Outline, part: Part, register: Register) -> List<u32>
   }
 
   setters = reached_with(search, instruction => instruction.changes())
-  prove every node: u32 {
-    setters.has(node) == (search.has(node) and sets(outline.routine, node, register))
-  }
 
   is_from_caller = outline.start_of(part) == 0 or (search.has_reached(0) and not setters.has(0))
   if is_from_caller { [u32(outline.routine.instructions.size)] + setters } else { setters }

@@ -62,6 +62,8 @@ proof fn wanted_back_along(
     next = nodes[nodes.size - 2]
     runs_on(routine.flow, node, next)
     wanted_back_along(routine, register, nodes[..nodes.size - 1], start, next)
+
+    // The next node wants the value, and this one leaves it alone.
     paths.wanted_before(routine, register, node, next)
   }
 }
@@ -109,7 +111,6 @@ proof fn seems_wanted_along(
 
   if nodes.size > 1 {
     next = nodes[1]
-    prove passes(routine, register, :forward, node, next)
     seems_wanted_along(routine, register, before_reads, nodes[1..], next, reader)
     if reads(routine, next, register) {
       paths.carries_to_itself(routine, register, :backward, before_reads, node)

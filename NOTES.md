@@ -1,7 +1,7 @@
 # Notes
 
 ## Open questions
-None.
+- **Does the quarter of a second hold however many labels the switches have?** We assume that it's meant for up to about 30 million jump targets in all. A search looks at each of them, so past that it takes longer, as opening does.
 
 ## Rules that must always hold
 1. Every instruction belongs to exactly one innermost region, and regions never partly overlap.

@@ -50,6 +50,7 @@ To move:
 - `find loop` goes to the next loop, inside this region or after it. It also takes `choice`, `tangle`, `sequence`, and `unreachable code` or just `unreachable`.
 - `find r4` goes to the next instruction that reads or changes r4, in the same order, even in unreachable code. It also takes `memory`, `input` and `output`.
 - `follow` or `f` goes where control goes from here. `follow 2` takes the second way.
+- `source r4` and `use r4` go to the first item that `sources r4` or `uses r4` lists, and `source r4 2` and `use r4 2` to the second. If it's the caller, you stay.
 - `back` or `b` undoes a move, as often as you like.
 
 To ask:
@@ -58,9 +59,30 @@ To ask:
 - `where` or `w` names the regions around you.
 - `parts` lists the parts, and `ways` lists where control can go. Each says five at a time, and `parts 6` or `ways 6` goes on from the sixth.
 - `reads` or `r`, and `changes` or `c`, give those lists in full.
+- `needs`, `gives`, `sources r4` and `uses r4` follow values, as the next section says.
 - `name` says the label here and the name that a call calls, in full. Descriptions cut them at 40 characters.
 - `summary` or `s` counts the routine's instructions, loops, choices and tangles.
 - `help` lists the commands, and `quit` or `q` ends the session.
+
+## Following a value
+
+- `needs` names the registers that control, once it enters here, can read before it sets them or leaves.
+- `gives` names those whose value can be set here, leave, and then be read, even on a later visit here.
+- `sources r4` lists what may have set r4 last when control arrives here. At a region, only arrivals from outside it count.
+- `uses r4` lists the instructions that may read the value that r4 has when control leaves here. At the top, it lists those that may read the caller's value.
+
+A list has the caller first, and then instructions in the listing's order. It says three at a time, and `sources r4 4` or `uses r4 4` goes on from the fourth.
+
+    find loop
+    Part 2 of 4. Loop at line 11, label check, with 7 instructions in 2 parts. It goes back to its start from line 10. Reads r0, r1, r4, r5 and memory. Changes r0, r4 and r5.
+    needs
+    Needs r0, r1 and r4.
+    gives
+    Gives r4.
+    sources r4
+    Source 1: line 2, set r4 to 0.
+
+Only r0 to r15 are traced, and the caller sets them all. A value lasts until its register is set again, and every test may go either way. An instruction reads before it sets, so a call reads and then sets r0 to r3. A return reads only its operand. Unreachable code plays no part, and there the answer is "This code can never run."
 
 ## The machine
 
@@ -81,7 +103,7 @@ It has the registers r0 to r15, memory, an input and an output. A listing has an
 
 The proofs start from the instructions and jumps that were read from the listing, and suppose that every test may go either way. They don't rule out a crash. Nor do they show that every region or loop is found, or that a sequence, a choice or a tangle is rightly named.
 
-The search for regions isn't proved. Its result is checked on every run, before the first answer, and the program stops if a check fails. The checks are that the reading order has each reachable instruction once and no other, that each region fits around the earlier ones, that the last is the whole routine, and that a region's own parts have no second way in or out. If there's a tangle, there's also a check that the code which was found to lie behind an instruction has no other way in. Given those checks, these are proved:
+The search for regions isn't proved. Its result is checked on every run, before the first answer, and the program stops if a check fails. The checks are that the reading order has each reachable instruction once and no other, that each region fits around the earlier ones, that the last is the whole routine, and that a region's own parts have no second way in or out. The order in which values are searched gets the same check as the reading order. If there's a tangle, there's also a check that the code which was found to lie behind an instruction has no other way in. Given those checks, these are proved:
 
 - Every instruction has exactly one position in the outline, is in the top region, and has exactly one innermost region.
 - Regions never partly overlap, and a region's parts fill it with no gap or overlap.
@@ -89,6 +111,9 @@ The search for regions isn't proved. Its result is checked on every run, before 
 - A region is classed as a loop only if control can get from the routine's start to the region's start, and from there back to it without leaving the region.
 - Where a tangle's loop is recorded as starting, control can get there from the routine's start, and from there back again. The jump that's recorded with it is one that control can take, and only after it has passed that instruction.
 - What's recorded as a region's reads and changes is just what its instructions read and change.
+- The sources and the uses that are found for a place are just those that some path carries the value from or to. Each comes once, the caller first and the rest in the listing's order.
+- The registers that a place is found to need are just those that control can read there before it sets them or leaves.
+- Those that it's found to give are just the ones that it changes and that can be read after control leaves it, before they're set again. That a value which is set inside can really get to the way out is only tested.
 
 These are proved with no such check:
 
@@ -102,9 +127,10 @@ These are only tested:
 - No loop is missed. Every jump back belongs to a loop that `summary` counts, and that `find loop` reaches unless it's the top itself. The jumps back are compared with a slow search, on the same kinds of flow graph.
 - Each region has the right kind, and the right parts are said to be on a loop's way out. The order of parts is tested too, though only a few examples show which alternative is last. These tests go up to 800 instructions.
 - The answers. From every place in random listings of up to 500 instructions, each move and question is compared with a slow search. A region's lines, counts, reads and changes are checked against the listing, and so are the circle that a loop or a tangle names, which instructions say that a loop starts there, and the jump that they name. Each answer is one line of words, which is short unless it gives a long name in full.
+- Following values. `needs`, `gives`, `sources` and `uses` are compared with a slow search at every place in those listings, and in every flow graph of up to three steps with one or two targets each, whatever each step does to a register. How their lists are spoken and numbered, where `source`, `use` and `find r4` go, and the refusals are only tested.
 - Reading a listing or a command, what a single instruction reads and changes, how it's spoken, and printing the answers.
-- Size and speed. Eleven shapes of routine, of a million instructions each, are browsed in the built program, and whole answers are checked at about 50 places in each. A typical one opens in about 0.3 seconds, and one that's all random jumps in about 2. Each command then takes well under a millisecond, even a million levels deep. Memory, measured by hand, is about 170 bytes for each instruction in a typical routine, and up to about 320.
+- Size and speed. Eleven shapes of routine, of a million instructions each, are browsed in the built program, and whole answers are checked at about 50 places in each. Values are followed through six more. On four cores, a typical one opens in under a second, and one that's all random jumps in 3 or 4. Following a value, or `find r4`, takes up to about 0.02 seconds in ordinary code, 0.07 among random jumps, and 0.23 in a shape that was built to defeat the search. Every other command takes well under a millisecond, even a million levels deep. Memory, measured by hand, is about 250 bytes for each instruction in a typical routine. Each label of a switch adds to the time and the memory. A million switches with 30 random labels each take half a minute and 1.6 GB to open, and 0.23 seconds for a search.
 
 ## The code
 
-In src/, routine.stet reads the listing, walks.stet finds the code that can run, order.stet and layout.stet put it in reading order, spans.stet finds the regions, tree.stet nests them, region.stet checks and classifies them, and jumps.stet finds the jumps back. rules.stet defines what's proved of a region and of a jump back, and outline.stet holds the result. command.stet, browser.stet and speech.stet hold the conversation.
+In src/, routine.stet reads the listing, walks.stet finds the code that can run, order.stet and layout.stet put it in reading order, spans.stet finds the regions, tree.stet nests them, region.stet checks and classifies them, and jumps.stet finds the jumps back. rules.stet defines what's proved of a region and of a jump back, and outline.stet holds the result. trails.stet searches for where a value goes, demand.stet works out in advance where each register is wanted, and values.stet answers from those two. paths.stet defines what's proved of them. command.stet, browser.stet and speech.stet hold the conversation.

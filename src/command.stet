@@ -29,6 +29,7 @@ pub type Question =
   | needs
   | gives
   | links(Link, Register, first: Int)
+  | comment
   | name
   | summary
   | help
@@ -39,7 +40,8 @@ pub type Link = source | use
 pub const help = "Move with in, out, next, previous, top, or a part's number. "
   + "Jump with line and a number, label and a name, find and a kind of region, or follow. "
   + "Find also takes a register, memory, input or output. "
-  + "Back undoes a move. Ask with here, where, parts, ways, reads, changes, needs, gives, name or summary. "
+  + "Back undoes a move. "
+  + "Ask with here, where, parts, ways, reads, changes, needs, gives, comment, name or summary. "
   + "Trace a value with sources, source, uses or use, and a register. "
   + "Quit ends."
 
@@ -74,6 +76,7 @@ fn parse_word(verb: Str) -> Command? {
     "changes" | "c" => :ask(:changes)
     "needs" => :ask(:needs)
     "gives" => :ask(:gives)
+    "comment" => :ask(:comment)
     "name" => :ask(:name)
     "summary" | "s" => :ask(:summary)
     "help" | "?" => :ask(:help)

@@ -1,5 +1,6 @@
 // Reads a routine from its listing.
 import graph { Graph }
+import ./comments { Comments }
 import ./machine { Comparison, Instruction, Operator, Register, Value }
 
 // Instructions and edges are numbered in 30 bits, and each takes at least two bytes of a listing.
@@ -14,6 +15,7 @@ pub type Routine {
   pub readonly flow: Graph = Graph.new(),
   pub readonly labels: Map<Text, u32> = Map(),
   pub readonly callees: List<Text> = [],
+  pub readonly comments: Comments = Comments(),
   labeled: List<u32> = [],  // The values of `labels`, which are in rising order.
 }
 
@@ -56,7 +58,7 @@ pub fn parse(listing: [u8]) -> Routine {
 
   // Labels are collected first, since a jump may name a later one.
   var routine = Routine {}, count = 0, unfollowed_label: Int? = none
-  each_statement(listing, (line, label, code) => {
+  each_statement(listing, (line, label, code, _) => {
     if label is some(name) {
       routine.add_label(name, u32(count))
       unfollowed_label = line
@@ -71,7 +73,10 @@ pub fn parse(listing: [u8]) -> Routine {
   if count == 0 { fail Mistake { line: none, problem: :empty } }
   if unfollowed_label is some(line) { fail Mistake { line, problem: :trailing_label } }
 
-  each_statement(listing, (line, _, code) => {
+  each_statement(listing, (line, _, code, comment) => {
+    // A comment belongs to the instruction on its line, or else to the next one.
+    owner = routine.instructions.size
+    if comment is some(written) and owner < count { routine.comments.add(u32(owner), written) }
     if not code.is_empty() { routine.add_instruction(code, u32(line), count) }
   })
 
@@ -79,15 +84,16 @@ pub fn parse(listing: [u8]) -> Routine {
   routine
 }
 
-// Passes on each line's number, label and code, and adds the line's number to any problem.
-fn each_statement(listing: [u8], handle: fn(Int, [u8]?, [u8]) fails Problem) {
+// Passes on each line's number, label, code and comment, and adds the line's number to any problem.
+fn each_statement(listing: [u8], handle: fn(Int, [u8]?, [u8], [u8]?) fails Problem) {
   var line = 0
   for text in (listing.strip_prefix("\u{feff}") else listing).split('\n') {
     line += 1
-    (statement, _) = text.cut(';')
+    (statement, comment) = text.cut(';')
     (first, rest) = statement.cut(':')
     label = if rest is none { none } else { first.trim() }
-    handle(line, label, (rest else first).trim()) catch problem { fail Mistake { line, problem } }
+    code = (rest else first).trim()
+    handle(line, label, code, comment) catch problem { fail Mistake { line, problem } }
   }
 }
 

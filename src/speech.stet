@@ -200,6 +200,12 @@ pub fn full_names(outline: Outline, part: Part) -> Text {
   if sentences.is_empty() { "There is no name here." } else { sentences.join(" ") }
 }
 
+// Tells the comments of the instruction where a part starts.
+pub fn comment(outline: Outline, part: Part) -> Text {
+  told = outline.routine.comments.at(outline.start_of(part)) else return "There is no comment here."
+  "Comment: {told}"
+}
+
 pub fn summary(outline: Outline) -> Text {
   var counts: List<Text> = [outline.routine.instructions.size.with_noun("instruction")]
   for kind in [Kind.loop, :choice, :tangle] {

@@ -595,6 +595,11 @@ fn expected_names(tour: Tour, here: Int) -> Text {
   }
 }
 
+fn expected_comments(tour: Tour, here: Int) -> Text {
+  heard = tour.listing.comments[tour.start(tour.stops[here])]
+  if heard.is_empty() { no_comment } else { "Comment: {heard.join(" ")}" }
+}
+
 // Returns all the pages of a list, by typing what each says to type for more.
 fn whole_answer(tour: Tour, here: Int, line: Str) -> Text {
   var browser = Browser { here: tour.stops[here].part }
@@ -610,6 +615,7 @@ test "in every place, each question gets the answer that a slow search gives" (s
   for here, stop in tour.stops {
     expect whole_answer(tour, here, "where") == expected_surroundings(tour, here)
     expect whole_answer(tour, here, "name") == expected_names(tour, here)
+    expect whole_answer(tour, here, "comment") == expected_comments(tour, here)
     reads = tour.locations(stop, 16, code => code.reads)
     expect whole_answer(tour, here, "reads") == "Reads {reads}."
     changes = tour.locations(stop, 16, code => code.changes)

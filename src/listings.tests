@@ -8,6 +8,7 @@ pub data Listing {
   lines: List<Int> = [],
   labels: List<List<Text>> = [],
   code: List<Code> = [],
+  comments: List<List<Text>> = [],  // As they should be heard.
 }
 
 // An instruction, with the spoken names of what it reads and changes.
@@ -29,14 +30,13 @@ pub fn random_listing(flow: [List<Int>], edit rng: Rng) -> Listing {
     if targeted.has(node) { labels.push("L{node}") }
     code = random_code(node, targets, caller, variety, edit rng)
 
-    while rng.chance(0.2) {
-      lines.push(if rng.chance(0.5) { "" } else { "; note: jump L0" })
-    }
-
+    first_line = lines.size
+    while rng.chance(0.2) { lines.push("") }
     for label in labels { lines.push("{label}:") }
     if labels.is_empty() or rng.chance(0.3) { lines.push("") }
     lines[lines.size - 1].add(" {code.text}")
 
+    listing.comments.push(add_comments(edit lines[first_line..], node, edit rng))
     listing.lines.push(lines.size)
     listing.labels.push(labels)
     listing.code.push(code)
@@ -44,6 +44,22 @@ pub fn random_listing(flow: [List<Int>], edit rng: Rng) -> Listing {
 
   listing.text = lines.join("\n") + "\n; The end.\n"
   listing
+}
+
+// Ends some of an instruction's lines with comments, no two alike, and returns what should be
+// heard.
+fn add_comments(edit lines: [Text], node: Int, edit rng: Rng) -> List<Text> {
+  var heard = List<Text>()
+  for edit line in lines {
+    if rng.chance(0.4) { continue }
+    line.add(";{" ".repeat(rng.below(3))}")
+    if rng.chance(0.2) { continue }
+    words = "Note {heard.size}: jump L{node}"
+    line.add(words + ["", ".", " \r", ".\t"][rng.below(4)])
+    heard.push("{words}.")
+  }
+
+  heard
 }
 
 fn random_code(node: Int, targets: [Int], caller: Int, variety: F64, edit rng: Rng) -> Code {
@@ -97,4 +113,5 @@ fn Listing.add(edit self, labels: List<Text>, code: Code, targets: List<Int>) {
   @lines.push(@flow.size)
   @labels.push(labels)
   @code.push(code)
+  @comments.push([])
 }

@@ -10,13 +10,23 @@ pub fn Comments.at(self, instruction: u32) -> Str? { (try @by_instruction.get(in
 
 // Adds a comment, which may be in any encoding, after the instruction's earlier ones.
 pub fn Comments.add(edit self, instruction: u32, written: [u8]) {
-  text = written.utf8_lossy()
+  text = printable(written)
   words = unicode.trim(text)
   if words.is_empty() { return }
 
   edit told = @by_instruction.get_or_insert(instruction, "")
   if not told.is_empty() { told.push(' ') }
   told.add(with_full_stop(words))
+}
+
+// A control character could break an answer's line, or make the terminal rub it out.
+fn printable(written: [u8]) -> Text {
+  var text = ""
+  for char in written.utf8_lossy().chars {
+    text.push_char(if char.is_unsafe_to_print() { ' ' } else { char })
+  }
+
+  text
 }
 
 fn with_full_stop(words: Str) -> Text {

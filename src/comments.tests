@@ -14,3 +14,20 @@ test told {
   ""                            => none
   " \t\r"                       => none
 }
+
+test "a control character counts as a space" {
+  control = each("\t", "\r", "\u{0}", "\u{8}", "\u{1b}", "\u{7f}", "\u{85}", "\u{2028}", "\u{202e}")
+  expect told("one{control}two") == "one two."
+  expect told("{control} done. {control}") == "done."
+  expect told(control) is none
+}
+
+test "any bytes are told as one printable sentence, or skipped" (written: List<u8>) {
+  said = told(written) else {
+    expect not written.any(byte => byte is '!'..='~')
+    return
+  }
+
+  expect said.chars.all(char => not char.is_unsafe_to_print())
+  expect said[0] != ' ' and said.ends_with(".")
+}

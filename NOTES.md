@@ -47,7 +47,7 @@
 - A description cuts a name at 40 characters, but `label` needs the exact name.
 - `comment` tells the comments in the listing's order, even in unreachable code. Each loses the blank space around it, and gets a full stop unless it ends with one, even after a question mark. An empty one is skipped.
 - A comment is all that follows its line's first semicolon, and never stops a listing from opening. A control character in it, such as a tab, a lone CR or an escape, counts as a space, and so does a line separator or a mark that turns the text's direction. Bytes that aren't UTF-8 are told as the replacement character.
-- A page of comments has up to 64 words, where a long word counts once for every 40 bytes. It ends with its last whole sentence, or gets a full stop if it has none.
+- A page of comments has up to 63 words, where a long word counts once for every 40 bytes. It ends with its last whole sentence, or gets a full stop if it has none.
 - A listing's lines end with LF or CR LF. A lone CR doesn't end a line or a comment.
 - Typed numbers may have commas. Commands ignore case, but labels and listings don't.
 - Of a listing's mistakes, only one is reported, and those in label definitions come first.

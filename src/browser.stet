@@ -165,7 +165,7 @@ fn answer(outline: Outline, here: Part, question: Question) -> Text {
         first,
       )
     }
-    :comment => speech.comment(outline, here)
+    :comment(page) => speech.comment(outline, here, page)
     :name => speech.full_names(outline, here)
     :summary => speech.summary(outline)
     :help => command.help

@@ -1,4 +1,5 @@
 import random
+import ./listings
 import ./region { Kind }
 import ./routine
 import ./samples { outline_of, random_flow, to_listing }
@@ -418,6 +419,33 @@ test "tells the comments in unreachable code" {
   expect last_answer(outline, "line 4; comment") == no_comment
 }
 
+test "tells long comments a page at a time" {
+  sentence = "Seven words go in this short sentence."
+  header = outline_of("; {sentence} /".repeat(10) + "ret ; last")
+  expect last_answer(header, "comment")
+    == "Comment: {"{sentence} ".repeat(9)}For more, type comment page 2."
+  expect last_answer(header, "comment page 2") == "Comment: {sentence} last."
+  expect last_answer(header, "comment page {each(0, 3, Int.max_value())}")
+    == "No such page. This has 2 pages."
+  expect last_answer(outline_of("ret"), "comment page 2") == no_comment
+}
+
+test "a comment is cut only if it's too long for a page, even if it's one word or mostly blank" {
+  more = "For more, type comment page 2."
+  full = "go ".repeat(62) + "on"
+  expect last_answer(outline_of("ret ; {full}"), "comment") == "Comment: {full}."
+  expect last_answer(outline_of("ret ; {full} now"), "comment") == "Comment: {full}. {more}"
+  expect last_answer(outline_of("ret ; {full} now"), "comment page 2") == "Comment: now."
+
+  word = "語".repeat(63 * 13)  // Only 13 of these fit in 40 bytes.
+  expect last_answer(outline_of("ret ; {word}末"), "comment") == "Comment: {word}. {more}"
+  expect last_answer(outline_of("ret ; {word}末"), "comment page 2") == "Comment: 末."
+
+  spaced = outline_of("ret ; far{" ".repeat(9000)}apart")
+  expect last_answer(spaced, "comment") == "Comment: far. {more}"
+  expect last_answer(spaced, "comment page 2") == "Comment: apart."
+}
+
 test "reads a long list a page at a time" {
   outline = outline_of("switch r1 a b a b a b a / a: ret / b: ret")
   expect last_answer(outline, "in; ways")
@@ -644,6 +672,16 @@ test "in every place, each question gets the answer that a slow search gives" (s
   expect whole_answer(tour, 0, "summary")
     == "The routine has {size.with_noun("instruction")}, {counts[0]}, {counts[1]} and {counts[2]}."
       + if dead_count > 0 { " {dead_count.with_noun("instruction")} can never run." } else { "" }
+}
+
+test "the pages of long comments are short, and have every sentence once, in order" (seed: u64) {
+  var rng = random.new(seed)
+  sentences =
+    List.filled_by(rng.between(1, 60), number => "{"and ".repeat(rng.below(19))}{number}.")
+  var listing = listings.listing_with([], [])
+  listing.text = "; {sentences.join("\n; ")}\n{listing.text}"
+  expect whole_answer(Tour.of(listing), 0, "comment").replace("Comment: ", "")
+    == sentences.join(" ")
 }
 
 // Checks what's said of a list of r0's sources or uses. `noun` is as it begins a sentence.

@@ -29,7 +29,7 @@ pub type Question =
   | needs
   | gives
   | links(Link, Register, first: Int)
-  | comment
+  | comment(page: Int)
   | name
   | summary
   | help
@@ -54,6 +54,8 @@ pub fn parse(line: [u8]) -> Command? {
     [verb, ..] if verb.lower_ascii() == "find" =>
       :go(try parse_find(words[1..].join(" ").lower_ascii()))
     [verb, argument] => parse_pair(verb.lower_ascii(), argument)
+    [verb, noun, number] if verb.lower_ascii() == "comment" and noun.lower_ascii() == "page" =>
+      :ask(:comment(try parse_number(number)))
     [verb, register, number] => parse_trace(verb.lower_ascii(), register, try parse_number(number))
     else => none
   }
@@ -76,7 +78,7 @@ fn parse_word(verb: Str) -> Command? {
     "changes" | "c" => :ask(:changes)
     "needs" => :ask(:needs)
     "gives" => :ask(:gives)
-    "comment" => :ask(:comment)
+    "comment" => :ask(:comment(1))
     "name" => :ask(:name)
     "summary" | "s" => :ask(:summary)
     "help" | "?" => :ask(:help)
@@ -150,6 +152,9 @@ test parse {
   "Source r4 2"               => Command.go(:trace(:source, 4, 2))
   "sources"                   => none
   "sources memory"            => none
+  "Comment PAGE 2"            => Command.ask(:comment(2))
+  "comment 2"                 => none
+  "comment line 2"            => none
   " NEXT\t"                   => Command.go(:next)
   "b"                         => Command.back
   ""                          => Command.ask(:here)

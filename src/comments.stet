@@ -1,6 +1,13 @@
 // Keeps a listing's comments as they're told to a listener.
 import unicode
 
+// An answer has to be short, so long comments are told a page at a time. With the words that are
+// said around it, a page comes to no more than 70.
+const page_word_count = 63
+
+// A longer word, with the spaces before it, counts as several.
+const word_size = 40
+
 pub type Comments { by_instruction: Map<u32, Text> }
 
 pub fn Comments.new() -> Comments { Comments { by_instruction: Map() } }
@@ -29,6 +36,23 @@ fn printable(written: [u8]) -> Text {
   text
 }
 
-fn with_full_stop(words: Str) -> Text {
+// Returns the first page of some comments, and the rest. The page ends with a sentence if it can.
+pub fn cut_page(told: Str) -> (Str, Str) {
+  var end = 0
+  for _ in 0..page_word_count { end += first_word(told[end..]).size }
+  if end < told.size and told.bytes[..end + 1].find_last_bytes(". ") is some(stop) {
+    end = stop + 1
+  }
+
+  (told[..end], told[end..])
+}
+
+fn first_word(text: Str) -> Str {
+  longest = text.first_bytes(word_size)
+  start = longest.skip(0, " ")
+  longest[..start + longest.bytes[start..].find_or_end(' ')]
+}
+
+pub fn with_full_stop(words: Str) -> Text {
   if words.ends_with(".") { words } else { "{words}." }
 }

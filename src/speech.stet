@@ -1,4 +1,5 @@
 // Puts the outline into short sentences, with no symbols that a screen reader might skip.
+import ./comments
 import ./machine { Instruction, Locations, Register, Value }
 import ./outline { Outline }
 import ./region { Kind, Region }
@@ -200,10 +201,21 @@ pub fn full_names(outline: Outline, part: Part) -> Text {
   if sentences.is_empty() { "There is no name here." } else { sentences.join(" ") }
 }
 
-// Tells the comments of the instruction where a part starts.
-pub fn comment(outline: Outline, part: Part) -> Text {
+// Tells a page of the comments of the instruction where a part starts.
+pub fn comment(outline: Outline, part: Part, wanted: Int) -> Text {
   told = outline.routine.comments.at(outline.start_of(part)) else return "There is no comment here."
-  "Comment: {told}"
+  var rest = told, number = 0
+  while not rest.is_empty() {
+    (words, after) = comments.cut_page(rest)
+    rest = after.trim_start()
+    number += 1
+    if number != wanted { continue }
+    said = "Comment: {comments.with_full_stop(words.trim_end())}"
+    if rest.is_empty() { return said }
+    return "{said} For more, type comment page {(number + 1).with_commas()}."
+  }
+
+  no_such("page", number)
 }
 
 pub fn summary(outline: Outline) -> Text {

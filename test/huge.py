@@ -197,6 +197,28 @@ def unreachable_dialogue(pick):
     )
 
 
+def commented():
+    yield from (f"add r1, r1, 1 ; count item {i} of the list" for i in range(SIZE))
+
+
+def commented_dialogue(pick):
+    yield f"line {2 * pick + 1}; comment", f"Comment: count item {2 * pick} of the list."
+    yield "out; comment", "Comment: count item 0 of the list."
+    yield "label end; comment", "There is no comment here."
+
+
+def long_header():
+    yield from (f"; header line {i}" for i in range(SIZE))
+    yield from commented()
+
+
+def long_header_dialogue(pick):
+    page = pick % min(100, SIZE // 21) + 1
+    sentences = " ".join(f"header line {i}." for i in range(21 * (page - 1), 21 * page))
+    yield f"top; comment page {page}", f"Comment: {sentences} For more, type comment page {page + 1}."
+    yield f"line {SIZE + pick + 2}; comment", f"Comment: count item {pick + 1} of the list."
+
+
 # Each shape, its dialogue, and something that its summary has to say.
 SHAPES = [
     (typical, typical_dialogue, f"{SIZE // 10:,} loops, {SIZE // 10:,} choices and 0 tangles"),
@@ -210,9 +232,11 @@ SHAPES = [
     (tangles_with_one_start, one_tangle_start_dialogue, f"{THIRD + 1:,} loops, 0 choices and {THIRD:,} tangles"),
     (random_jumps, random_jumps_dialogue, "and 1 tangle."),
     (unreachable, unreachable_dialogue, f"{SIZE + 1:,} instructions can never run"),
+    (commented, commented_dialogue, f"{SIZE + 1:,} instructions, 0 loops"),
+    (long_header, long_header_dialogue, f"{SIZE + 1:,} instructions, 0 loops"),
 ]
 
-QUESTIONS = ["here", "where", "parts", "ways", "reads", "changes", "name", "summary", "help"]
+QUESTIONS = ["here", "where", "parts", "ways", "reads", "changes", "comment", "name", "summary", "help"]
 MOVES = [
     "top", "in", "next", "previous", "find loop", "find choice", "find tangle", f"line {HALF}",
     "follow", "out", f"part {HALF}", f"line {SIZE}", "follow 2", "label end", "back",

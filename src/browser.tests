@@ -437,6 +437,9 @@ test "a comment is cut only if it's too long for a page, even if it's one word o
   expect last_answer(outline_of("ret ; {full} now"), "comment") == "Comment: {full}. {more}"
   expect last_answer(outline_of("ret ; {full} now"), "comment page 2") == "Comment: now."
 
+  exact = "a".repeat(63 * 40)
+  expect last_answer(outline_of("ret ; {exact}"), "comment") == "Comment: {exact}."
+
   word = "語".repeat(63 * 13)  // Only 13 of these fit in 40 bytes.
   expect last_answer(outline_of("ret ; {word}末"), "comment") == "Comment: {word}. {more}"
   expect last_answer(outline_of("ret ; {word}末"), "comment page 2") == "Comment: 末."

@@ -40,6 +40,7 @@ fn printable(written: [u8]) -> Text {
 pub fn cut_page(told: Str) -> (Str, Str) {
   var end = 0
   for _ in 0..page_word_count { end += first_word(told[end..]).size }
+  if told.get(end) == '.' { end += 1 }  // A full stop stays with its word.
   if end < told.size and told.bytes[..end + 1].find_last_bytes(". ") is some(stop) {
     end = stop + 1
   }

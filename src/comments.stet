@@ -17,6 +17,9 @@ pub fn Comments.at(self, instruction: u32) -> Str? { (try @by_instruction.get(in
 
 // Adds a comment, which may be in any encoding, after the instruction's earlier ones.
 pub fn Comments.add(edit self, instruction: u32, written: [u8]) {
+  // No other instruction gains or loses a comment.
+  claim every other: u32 { other == instruction or @at(other) == (old self).at(other) }
+
   text = printable(written)
   words = unicode.trim(text)
   if words.is_empty() { return }
@@ -28,6 +31,8 @@ pub fn Comments.add(edit self, instruction: u32, written: [u8]) {
 
 // A control character could break an answer's line, or make the terminal rub it out.
 fn printable(written: [u8]) -> Text {
+  claim every byte in result.bytes { byte >= ' ' }
+
   var text = ""
   for char in written.utf8_lossy().chars {
     text.push_char(if char.is_unsafe_to_print() { ' ' } else { char })
@@ -38,6 +43,10 @@ fn printable(written: [u8]) -> Text {
 
 // Returns the first page of some comments, and the rest. The page ends with a sentence if it can.
 pub fn cut_page(told: Str) -> (Str, Str) {
+  // Nothing is lost, and a page is at most 63 words of 40 bytes, and a full stop.
+  claim result.0 + result.1 == told
+  claim told.is_empty() or 0 < result.0.size <= 2521
+
   var end = 0
   for _ in 0..page_word_count { end += first_word(told[end..]).size }
   if told.get(end) == '.' { end += 1 }  // A full stop stays with its word.

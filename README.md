@@ -60,6 +60,7 @@ To ask:
 - `parts` lists the parts, and `ways` lists where control can go. Each says five at a time, and `parts 6` or `ways 6` goes on from the sixth.
 - `reads` or `r`, and `changes` or `c`, give those lists in full.
 - `needs`, `gives`, `sources r4` and `uses r4` follow values, as the next section says.
+- `comment` tells what the comments here say, as the section on comments explains.
 - `name` says the label here and the name that a call calls, in full. Descriptions cut them at 40 characters.
 - `summary` or `s` counts the routine's instructions, loops, choices and tangles.
 - `help` lists the commands, and `quit` or `q` ends the session.
@@ -83,6 +84,14 @@ A list has the caller first, and then instructions in the listing's order. It sa
     Source 1: line 2, set r4 to 0.
 
 Only r0 to r15 are traced, and the caller sets them all. A value lasts until its register is set again, and every test may go either way. An instruction reads before it sets, so a call reads and then sets r0 to r3. A return reads only its operand. Unreachable code plays no part, and there the answer is "This code can never run."
+
+## Comments
+
+`comment` answers with the comments here, in the listing's order, as in "Comment: Main loop. fetch the next item." With nothing to tell, it says "There is no comment here."
+
+An instruction has the comment on its own line, and those on the lines between it and the previous instruction, including any beside a lone label. Those below the last instruction belong to none. A region has the comments of the instruction where it starts. This works in unreachable code too.
+
+Comments of more than 63 words in all are told a page at a time, and `comment page 2` tells the second. A control character is told as a space.
 
 ## The machine
 
@@ -119,6 +128,8 @@ These are proved with no such check:
 
 - Back restores the position before the latest move, and can then undo the move before that. Questions change neither the position nor the history.
 - Whenever a move or back changes your position, the answer is the description that `here` gives of the new one. So after a move, back says just what `here` said before it.
+- Recording a comment for one instruction changes no other instruction's comments. Which instruction it's recorded for is only tested.
+- Once a comment is cleaned, it has no tab, line ending, escape or other byte below a space. Cutting a page from comments loses nothing, and takes from 1 to 2,521 bytes. Making an answer of that page is only tested.
 
 These are only tested:
 
@@ -128,8 +139,9 @@ These are only tested:
 - Each region has the right kind, and the right parts are said to be on a loop's way out. The order of parts is tested too, though only a few examples show which alternative is last. These tests go up to 800 instructions.
 - The answers. From every place in random listings of up to 500 instructions, each move and question is compared with a slow search. A region's lines, counts, reads and changes are checked against the listing, and so are the circle that a loop or a tangle names, which instructions say that a loop starts there, and the jump that they name. Each answer is one line of words, which is short unless it gives a long name in full.
 - Following values. `needs`, `gives`, `sources` and `uses` are compared with a slow search at every place in those listings, and in every flow graph of up to three steps with one or two targets each, whatever each step does to a register. How their lists are spoken and numbered, where `source`, `use` and `find r4` go, and the refusals are only tested.
+- Comments. At every place in those random listings, `comment` tells just what was written for the instruction that starts there. The pages of long comments have every sentence once, in order.
 - Reading a listing or a command, what a single instruction reads and changes, how it's spoken, and printing the answers.
-- Size and speed. Eleven shapes of routine, of a million instructions each, are browsed in the built program, and whole answers are checked at about 50 places in each. Values are followed through six more. On four cores, a typical one opens in under a second, and one that's all random jumps in 3 or 4. Following a value, or `find r4`, takes up to about 0.02 seconds in ordinary code, 0.07 among random jumps, and 0.23 in a shape that was built to defeat the search. Every other command takes well under a millisecond, even a million levels deep. Memory, measured by hand, is about 250 bytes for each instruction in a typical routine. Each label of a switch adds to the time and the memory. A million switches with 30 random labels each take half a minute and 1.6 GB to open, and 0.23 seconds for a search.
+- Size and speed. Thirteen shapes of routine, of a million instructions each, are browsed in the built program, and whole answers are checked at about 50 places in each. Values are followed through six more. On four cores, a typical one opens in under a second, and one that's all random jumps in 3 or 4. Following a value, or `find r4`, takes up to about 0.02 seconds in ordinary code, 0.07 among random jumps, and 0.23 in a shape that was built to defeat the search. Every other command takes well under a millisecond, even a million levels deep, but for a far page of huge comments: the last page of a million-line header takes about 0.08 seconds. Memory, measured by hand, is about 250 bytes for each instruction in a typical routine. A short comment on every instruction adds about 100 bytes to each, and 0.3 seconds to opening. Each label of a switch adds to the time and the memory. A million switches with 30 random labels each take half a minute and 1.6 GB to open, and 0.23 seconds for a search.
 
 ## The code
 

@@ -110,26 +110,27 @@ It has the registers r0 to r15, memory, an input and an output. A listing has an
 
 ## What's proved and what's tested
 
-The proofs start from the instructions and jumps that were read from the listing, and suppose that every test may go either way. They don't rule out a crash. Nor do they show that every region or loop is found, or that a sequence, a choice or a tangle is rightly named.
+The proofs are about what the program works out, and suppose that every test may go either way. The steps before and after that are only tested: reading the listing, knowing what a single instruction reads and changes, and looking a result up and putting it into words. The proofs don't rule out a crash. Nor do they show that every region or loop is found, or that a sequence, a choice or a tangle is rightly named.
 
-The search for regions isn't proved. Its result is checked on every run, before the first answer, and the program stops if a check fails. The checks are that the reading order has each reachable instruction once and no other, that each region fits around the earlier ones, that the last is the whole routine, and that a region's own parts have no second way in or out. The order in which values are searched gets the same check as the reading order. If there's a tangle, there's also a check that the code which was found to lie behind an instruction has no other way in. Given those checks, these are proved:
+The search for regions isn't proved. Instead its result is checked on every run, before the first answer, and the program stops if a check fails. The checks are that each reachable instruction is placed once, that the regions nest inside one that holds the whole routine, and that no region has a second way in or out. If there's a tangle, the search for jumps back is checked too. Given those checks, these are proved:
 
-- Every instruction has exactly one position in the outline, is in the top region, and has exactly one innermost region.
+- Every instruction has exactly one place in the outline, is in the top region, and has exactly one innermost region.
 - Regions never partly overlap, and a region's parts fill it with no gap or overlap.
-- Control enters a region only at its start. Whenever it leaves, it goes to the one way out that's recorded, and a way out is recorded only if control can take it.
-- A region is classed as a loop only if control can get from the routine's start to the region's start, and from there back to it without leaving the region.
-- Where a tangle's loop is recorded as starting, control can get there from the routine's start, and from there back again. The jump that's recorded with it is one that control can take, and only after it has passed that instruction.
-- What's recorded as a region's reads and changes is just what its instructions read and change.
-- The sources and the uses that are found for a place are just those that some path carries the value from or to. Each comes once, the caller first and the rest in the listing's order.
-- The registers that a place is found to need are just those that control can read there before it sets them or leaves.
-- Those that it's found to give are just the ones that it changes and that can be read after control leaves it, before they're set again. That a value which is set inside can really get to the way out is only tested.
+- Control enters a region only at its start, and always leaves it for the same place. A region has a way out only if control can take it.
+- A region is a loop only if control can get to its start, and from there back to it without leaving the region.
+- A loop in a tangle starts only where control can arrive and later return. The jump that goes with it really is a jump back.
+- A region reads and changes just what its instructions do.
+- A place's sources and uses are just those that some path carries the value from or to. Each comes once, the caller first and the rest in the listing's order.
+- A place needs just the registers that control can read there before it sets them or leaves.
+- Of the registers that a place changes, it gives just those that can be read after control leaves it, before they're set again. That a value which is set inside can really get to the way out is only tested.
 
 These are proved with no such check:
 
-- Back restores the position before the latest move, and can then undo the move before that. Questions change neither the position nor the history.
+- Back restores the position before the latest move, and can then undo the move before that. Questions change neither the position nor the history. Where a move takes you is only tested.
 - Whenever a move or back changes your position, the answer is the description that `here` gives of the new one. So after a move, back says just what `here` said before it.
-- Recording a comment for one instruction changes no other instruction's comments. Which instruction it's recorded for is only tested.
-- Once a comment is cleaned, it has no tab, line ending, escape or other byte below a space. Cutting a page from comments loses nothing, and takes from 1 to 2,521 bytes. Making an answer of that page is only tested.
+- Adding a comment to one instruction changes no other instruction's comments. That each comment is kept, in order and with the right instruction, is only tested.
+- Cleaning a comment leaves no tab, LF, CR, escape or other byte below a space. That other control characters go too, and that the cleaned words are the ones told, is only tested.
+- Cutting a page from long comments loses no text, and the page is never empty or over 2,521 bytes. Where the cut falls, and the limit of 63 words, are only tested.
 
 These are only tested:
 

@@ -419,6 +419,22 @@ test "tells the comments in unreachable code" {
   expect last_answer(outline, "line 4; comment") == no_comment
 }
 
+test "leaves out a comment's decoration" {
+  expect last_answer(outline_of(";;;;;;;;/;; Main loop/;;/; --------/ret"), "comment")
+    == "Comment: Main loop."
+  rule = "; {"=".repeat(42)}"
+  outline = outline_of(
+    "{rule} / ;;; Wait for a key / ;; / ; +------+------+ / ; r0\tport      r1   limit / {rule} / "
+      + "wait:  move r4, r0 ; . / ; --- main loop --- / again: in r5 ;    ^^^^ not yet... / "
+      + "beq r5, 0, again ; ──────── / ret r5 ; the key ........ one byte"
+  )
+
+  expect last_answer(outline, "comment") == "Comment: Wait for a key. r0 port r1 limit."
+  expect last_answer(outline, "line 9; comment") == "Comment: main loop. not yet."
+  expect last_answer(outline, "line 10; comment") == no_comment
+  expect last_answer(outline, "line 11; comment") == "Comment: the key one byte."
+}
+
 test "tells long comments a page at a time" {
   sentence = "Seven words go in this short sentence."
   header = outline_of("; {sentence} /".repeat(10) + "ret ; last")

@@ -1,3 +1,6 @@
+import random
+import ./remarks
+
 fn told(written: [u8]) -> Text? {
   var comments = Comments()
   comments.add(0, written)
@@ -30,4 +33,14 @@ test "any bytes are told as one printable sentence, or skipped" (written: List<u
 
   expect said.chars.all(char => not char.is_unsafe_to_print())
   expect said[0] != ' ' and said.ends_with(".")
+}
+
+test "whatever its decoration, just a comment's words are heard" (seed: u64) {
+  var rng = random.new(seed)
+  choices: List<Text> = [
+    "a", "7", "www", "0000", "größe", "語語語語", "it's", "a...b", "x___y", "1, 2",
+  ]
+  words = List.filled_by(rng.between(1, 6), _ => copy choices[rng.below(choices.size)])
+  expect told(remarks.decorated(words, edit rng)) == "{words.join(" ")}."
+  expect told(remarks.wordless(edit rng)) is none
 }

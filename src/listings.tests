@@ -1,5 +1,6 @@
 // Writes untidy listings, and notes what's in them, so that a test needn't ask the program.
 import random { Rng }
+import ./remarks
 
 pub data Listing {
   text: Text = "",
@@ -53,10 +54,21 @@ fn add_comments(edit lines: [Text], node: Int, edit rng: Rng) -> List<Text> {
   for edit line in lines {
     if rng.chance(0.4) { continue }
     line.add(";{" ".repeat(rng.below(3))}")
-    if rng.chance(0.2) { continue }
-    words = "Note {heard.size}: jump L{node}"
-    line.add(words + ["", ".", " \r", ".\t"][rng.below(4)])
-    heard.push("{words}.")
+    if rng.chance(0.2) {
+      line.add(remarks.wordless(edit rng))
+      continue
+    }
+
+    words: List<Text> = ["Note {heard.size}: jump", "L{node}"]
+    line.add(
+      if rng.chance(0.3) {
+        remarks.decorated(words, edit rng)
+      } else {
+        words.join(" ") + ["", ".", " \r", ".\t"][rng.below(4)]
+      }
+    )
+
+    heard.push("{words.join(" ")}.")
   }
 
   heard

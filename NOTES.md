@@ -45,7 +45,9 @@
 - A description names up to four registers, and counts them if there are more. `reads` and `changes` name them all.
 - Only an instruction's first label is spoken, even by `name`. A region has the label of its start, and never says what it calls.
 - A description cuts a name at 40 characters, but `label` needs the exact name.
-- `comment` tells the comments in the listing's order, even in unreachable code. Each loses the blank space around it, and gets a full stop unless it ends with one, even after a question mark. An empty one is skipped.
+- `comment` tells the comments in the listing's order, even in unreachable code. Each loses its decoration, as README.md says, and gets a full stop unless it ends with one, even after a question mark.
+- Once a row of symbols has gone from an end of a comment, whatever was next to it is at that end. So `==== --- ; one` is told as "one."
+- Letters and digits are those of any script, and numerals such as ② count as digits. The replacement character is a symbol, so text in another encoding may be dropped as decoration.
 - A comment is all that follows its line's first semicolon, and never stops a listing from opening. A control character in it, such as a tab, a lone CR or an escape, counts as a space, and so does a line separator or a mark that turns the text's direction. Bytes that aren't UTF-8 are told as the replacement character.
 - A page of comments has up to 63 words, where a long word counts once for every 40 bytes. It ends with its last whole sentence, or gets a full stop if it has none.
 - A listing's lines end with LF or CR LF. A lone CR doesn't end a line or a comment.

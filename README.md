@@ -91,7 +91,9 @@ Only r0 to r15 are traced, and the caller sets them all. A value lasts until its
 
 An instruction has the comment on its own line, and those on the lines between it and the previous instruction, including any beside a lone label. Those below the last instruction belong to none. A region has the comments of the instruction where it starts. This works in unreachable code too.
 
-Comments of more than 63 words in all are told a page at a time, and `comment page 2` tells the second. A control character is told as a space.
+Decoration is left out. A symbol is any character but a letter, a digit or blank space, and a control character counts as blank space. A comment with no letter or digit is skipped, and leading semicolons are dropped. Three or more of one symbol in a row count as a space at either end of a comment, and four or more do anywhere. Any stretch of blank space is told as one space.
+
+Comments of more than 63 words in all are told a page at a time, and `comment page 2` tells the second.
 
 ## The machine
 

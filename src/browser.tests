@@ -461,8 +461,7 @@ test "a comment is cut only if it's too long for a page, even if it's one word o
   expect last_answer(outline_of("ret ; {word}末"), "comment page 2") == "Comment: 末."
 
   spaced = outline_of("ret ; far{" ".repeat(9000)}apart")
-  expect last_answer(spaced, "comment") == "Comment: far. {more}"
-  expect last_answer(spaced, "comment page 2") == "Comment: apart."
+  expect last_answer(spaced, "comment") == "Comment: far apart."
 }
 
 test "reads a long list a page at a time" {

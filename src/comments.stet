@@ -1,5 +1,5 @@
 // Keeps a listing's comments as they're told to a listener.
-import unicode
+import ./wording
 
 // An answer has to be short, so long comments are told a page at a time. With the words that are
 // said around it, a page comes to no more than 70.
@@ -20,25 +20,10 @@ pub fn Comments.add(edit self, instruction: u32, written: [u8]) {
   // No other instruction gains or loses a comment.
   claim every other: u32 { other == instruction or @at(other) == (old self).at(other) }
 
-  text = printable(written)
-  words = unicode.trim(text)
-  if words.is_empty() { return }
-
+  words = wording.undecorated(written) else return
   edit told = @by_instruction.get_or_insert(instruction, "")
   if not told.is_empty() { told.push(' ') }
   told.add(with_full_stop(words))
-}
-
-// A control character could break an answer's line, or make the terminal rub it out.
-fn printable(written: [u8]) -> Text {
-  claim every byte in result.bytes { byte >= ' ' }
-
-  var text = ""
-  for char in written.utf8_lossy().chars {
-    text.push_char(if char.is_unsafe_to_print() { ' ' } else { char })
-  }
-
-  text
 }
 
 // Returns the first page of some comments, and the rest. The page ends with a sentence if it can.

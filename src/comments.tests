@@ -8,12 +8,18 @@ fn told(written: [u8]) -> Text? {
 }
 
 test told {
-  " \tSkip  the HEADER \r"      => "Skip  the HEADER."
+  " \tSkip  the HEADER \r"      => "Skip the HEADER."
   "done. "                      => "done."
   "why?"                        => "why?."
-  "; r1 += 4; see: a"           => "; r1 += 4; see: a."
+  "; r1 += 4; see: a"           => "r1 += 4; see: a."
   "\u{a0}größe\u{3000}"         => "größe."
   concat(["caf".bytes, [0xe9]]) => "caf\u{fffd}."
+  "; ; one"                     => "one."
+  "==== --- ; one ... ***"      => "one."
+  "..two.."                     => "..two.."
+  "a→→→b→→→→c→→"                => "a→→→b c→→."
+  "②"                           => "②."
+  "-> ?"                        => none
   ""                            => none
   " \t\r"                       => none
 }
@@ -27,7 +33,7 @@ test "a control character counts as a space" {
 
 test "any bytes are told as one printable sentence, or skipped" (written: List<u8>) {
   said = told(written) else {
-    expect not written.any(byte => byte is '!'..='~')
+    expect not written.any(byte => byte.is_letter() or byte.is_digit())
     return
   }
 

@@ -435,6 +435,21 @@ test "leaves out a comment's decoration" {
   expect last_answer(outline, "line 11; comment") == "Comment: the key one byte."
 }
 
+fn comment_on(written: Str) -> Text {
+  last_answer(Outline(routine.parse("ret ; {written}")), "comment")
+}
+
+test comment_on {
+  "if (c != 45)"                     => "Comment: if left paren c bang equals 45 right paren."
+  "if (c == 45)"                     => "Comment: if left paren c equals equals 45 right paren."
+  "n *= 10"                          => "Comment: n star equals 10."
+  "p = p->next_item"                 => "Comment: p equals p dash greater than next_item."
+  "i++"                              => "Comment: i plus plus."
+  "overflow?"                        => "Comment: overflow?"
+  "really! größe: it's 1.5, or less" => "Comment: really! größe: it's 1.5, or less."
+  "a === b, or ! a<b"                => "Comment: a equals equals equals b, or bang a less than b."
+}
+
 test "tells long comments a page at a time" {
   sentence = "Seven words go in this short sentence."
   header = outline_of("; {sentence} /".repeat(10) + "ret ; last")

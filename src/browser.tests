@@ -1,6 +1,8 @@
 import random
+import unicode
 import ./listings
 import ./region { Kind }
+import ./remarks
 import ./routine
 import ./samples { outline_of, random_flow, to_listing }
 import ./tour { Tour }
@@ -498,10 +500,25 @@ const verbs: List<Text> = [
 ]
 
 fn check_speakable(said: Str) {
-  expect said.chars.all(c => c is 'a'..='z' | 'A'..='Z' | '0'..='9' | ' ' | ',' | '.' | ':' | '\'')
-  expect said[0] != ' ' and not said.contains("  ") and said.ends_with(".")
-  expect said.words().count() <= 70
+  expect said[0] != ' ' and not said.contains("  ") and said.words().count() <= 70
+  if said.starts_with("Comment: ") { return check_authors_words(said) }
+  expect said.chars.all(is_plain) and said.ends_with(".")
   for sentence in said.split('.') { expect sentence.words().count() <= 20 }
+}
+
+fn is_plain(c: Char) -> Bool {
+  c is 'a'..='z' | 'A'..='Z' | '0'..='9' | ' ' | ',' | '.' | ':' | '\''
+}
+
+// An author may also write a long sentence, an underscore or another script, and ask or exclaim.
+fn check_authors_words(said: Str) {
+  expect said[said.size - 1] is '.' | '?' | '!'
+  for word in said.words() {
+    before_marks = word.trim_end_chars(ascii_set("?!"))
+    expect not before_marks.is_empty() and before_marks.chars.all(c => {
+      is_plain(c) or c == '_' or (Int(c) > 127 and not c.is_space() and not c.is_unsafe_to_print())
+    })
+  }
 }
 
 test "in any session, answers are short plain lines, and back retraces every move" (seed: u64) {
@@ -711,10 +728,28 @@ test "the pages of long comments are short, and have every sentence once, in ord
   var rng = random.new(seed)
   sentences =
     List.filled_by(rng.between(1, 60), number => "{"and ".repeat(rng.below(19))}{number}.")
+  expect whole_comment(sentences) == sentences.join(" ")
+}
+
+// Returns all the pages of these comments, and checks that each is plain.
+fn whole_comment(written: [Text]) -> Text {
   var listing = listings.listing_with([], [])
-  listing.text = "; {sentences.join("\n; ")}\n{listing.text}"
-  expect whole_answer(Tour.of(listing), 0, "comment").replace("Comment: ", "")
-    == sentences.join(" ")
+  listing.text = "; {written.join("\n; ")}\n{listing.text}"
+  whole_answer(Tour.of(listing), 0, "comment").replace("Comment: ", "")
+}
+
+fn letters_and_digits(text: Str) -> List<Char> {
+  text.chars.filter(c => unicode.is_letter(c) or unicode.is_digit(c))
+}
+
+test "any comments are plain, and every letter and digit is heard once, in order" (seed: u64) {
+  var rng = random.new(seed)
+  written = List.filled_by(rng.between(1, 4), _ => remarks.jumble(rng.below(200), edit rng))
+  said = whole_comment(written).replace(no_comment, "")
+
+  // A jumble has no small ASCII letters, and a symbol's name has nothing else.
+  expect letters_and_digits(said).filter(c => c is not 'a'..='z')
+    == letters_and_digits(written.join(""))
 }
 
 // Checks what's said of a list of r0's sources or uses. `noun` is as it begins a sentence.

@@ -50,3 +50,9 @@ test "whatever its decoration, just a comment's words are heard" (seed: u64) {
   expect told(remarks.decorated(words, edit rng)) == "{words.join(" ")}."
   expect told(remarks.wordless(edit rng)) is none
 }
+
+test "every symbol is heard by its own name, and a sentence ends as it was written" (seed: u64) {
+  var rng = random.new(seed)
+  remark = remarks.sentence(rng.below(6), edit rng)
+  expect told(remark.written) == remark.heard
+}

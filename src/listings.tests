@@ -60,6 +60,13 @@ fn add_comments(edit lines: [Text], node: Int, edit rng: Rng) -> List<Text> {
     }
 
     words: List<Text> = ["Note {heard.size}: jump", "L{node}"]
+    if rng.chance(0.2) {
+      remark = remarks.sentence(rng.below(4), edit rng)
+      line.add("{words.join(" ")} {remark.written}")
+      heard.push("{words.join(" ")} {remark.heard}")
+      continue
+    }
+
     line.add(
       if rng.chance(0.3) {
         remarks.decorated(words, edit rng)

@@ -5,6 +5,61 @@ import random { Rng }
 const symbols = "!\"#$%&'()*+,-./:;<=>?@[\\]^_`\{|}~─═•→😀"
 const blanks = " \t\r\u{1b}\u{a0}\u{3000}"
 
+// The ASCII symbols that are told by name, as README.md lists them.
+const names: List<(Text, Text)> = [
+  ("!", "bang"),
+  ("\"", "quote"),
+  ("#", "hash"),
+  ("$", "dollar"),
+  ("%", "percent"),
+  ("&", "ampersand"),
+  ("(", "left paren"),
+  (")", "right paren"),
+  ("*", "star"),
+  ("+", "plus"),
+  ("-", "dash"),
+  ("/", "slash"),
+  (";", "semicolon"),
+  ("<", "less than"),
+  ("=", "equals"),
+  (">", "greater than"),
+  ("?", "question mark"),
+  ("@", "at sign"),
+  ("[", "left bracket"),
+  ("\\", "backslash"),
+  ("]", "right bracket"),
+  ("^", "caret"),
+  ("`", "backtick"),
+  ("\{", "left brace"),
+  ("|", "vertical bar"),
+  ("}", "right brace"),
+  ("~", "tilde"),
+]
+
+const plain_words: List<Text> = [
+  "a", "never", "7", "1.5", "it's", "_p", "e, f", "to:g", "größe", "a→b",
+]
+
+pub data Remark { written: Text, heard: Text }
+
+// Writes one sentence of words and symbols, which has no decoration.
+pub fn sentence(symbol_count: Int, edit rng: Rng) -> Remark {
+  var written = "x", heard = "x"
+  for _ in 0..symbol_count {
+    (symbol, name) = names[rng.below(names.size)]
+    word = plain_words[rng.below(plain_words.size)]
+    count = rng.between(1, 3)
+
+    // It has a space on both sides or on neither, since a `?` with one after it would end its word.
+    space = " ".repeat(rng.below(2))
+    written.add("{space}{symbol.repeat(count)}{space}{word}")
+    heard.add("{" {name}".repeat(count)} {word}")
+  }
+
+  ending = ["", ".", "?", "!"][rng.below(4)]
+  Remark { written: written + ending, heard: heard + if ending == "" { "." } else { ending } }
+}
+
 // Writes some words with decoration around and between them. None may begin or end with a symbol.
 pub fn decorated(words: [Text], edit rng: Rng) -> Text {
   var written = ";".repeat(rng.below(4)) + blank(0, edit rng)
@@ -21,6 +76,18 @@ pub fn decorated(words: [Text], edit rng: Rng) -> Text {
 // Writes a comment with no letter or digit.
 pub fn wordless(edit rng: Rng) -> Text {
   List.filled_by(rng.below(6), _ => blank(0, edit rng) + row(1, edit rng)).join("")
+}
+
+// Writes any characters in any order, but for small ASCII letters.
+pub fn jumble(size: Size, edit rng: Rng) -> Text {
+  kinds: List<Text> = [symbols, blanks, "AZ07É語٣", "?!.,"]
+  weights = List.filled_by(kinds.size, _ => rng.float() + 0.01)
+  List
+    .filled_by(size, _ => {
+      kind = rng.weighted(weights) else panic("the weights are positive")
+      one_of(kinds[kind], edit rng).repeat(if rng.chance(0.8) { 1 } else { rng.between(2, 5) })
+    })
+    .join("")
 }
 
 fn gap(edit rng: Rng) -> Text {

@@ -2,7 +2,6 @@
 
 ## Open questions
 - **Should `comment` tell a very long comment, such as a licence, in one answer?** The ticket sets no limit, but rule 7 lets only `name` be long. We keep the rule, and tell all of it a page at a time.
-- **Is a comment plain enough for rule 7 as its author wrote it?** We assume so, once its control characters are gone. Its sentences aren't reworded, and its symbols stay, even in a row of dashes.
 
 ## Rules that must always hold
 1. Every instruction belongs to exactly one innermost region, and regions never partly overlap.
@@ -11,7 +10,7 @@
 4. No loop is missed: every jump back belongs to a loop that `summary` counts and `find loop` reaches, unless that loop is the top itself. A jump back is a step from A to B, by a jump or by falling through, where A can run and every path from the routine's start to A passes B. A and B may be the same.
 5. What a region is said to read and change is just what its instructions read and change.
 6. Going back always restores the previous position.
-7. No answer depends on visual layout: each is one line of short, plain sentences. Only the answer to `name` may be as long as a name is.
+7. No answer depends on visual layout: each is one line of short, plain sentences, even a comment. Only the answer to `name` may be as long as a name is, and an author's long sentence stays one sentence.
 8. A routine of a million instructions opens within seconds, however it's nested and however its jumps are arranged. At that size, a command that follows a value or finds a register, memory, input or output answers within a quarter of a second, and the others at once. That holds even if every instruction has a comment. The quarter of a second is for up to about 30 million jump targets in all.
 9. A source or a use is named exactly when some path carries the value there: none is missed, and none is made up. `needs` and `gives` are just as exact.
 10. A comment is heard only at the instruction that it belongs to, and at the regions that start there. It belongs to the instruction on its line, or else to the next one in the listing, or to none if there's no next one.
@@ -45,8 +44,10 @@
 - A description names up to four registers, and counts them if there are more. `reads` and `changes` name them all.
 - Only an instruction's first label is spoken, even by `name`. A region has the label of its start, and never says what it calls.
 - A description cuts a name at 40 characters, but `label` needs the exact name.
-- `comment` tells the comments in the listing's order, even in unreachable code. Each loses its decoration, as README.md says, and gets a full stop unless it ends with one, even after a question mark.
+- `comment` tells the comments in the listing's order, even in unreachable code. Each loses its decoration, as README.md says, and gets a full stop unless it ends with one, or with a `?` or `!` that stays.
 - Once a row of symbols has gone from an end of a comment, whatever was next to it is at that end. So `==== --- ; one` is told as "one."
+- A `?` or `!` ends a word if there's a letter or digit earlier in the word, and only more such marks before the next space. So `what?!` and `f(x)?` keep theirs, while those in `c!=45`, `$?` and `(why?)` are named.
+- A comma, full stop or colon after a named symbol joins the name only at the end of a word, as in "right paren,". So `*.*` is "star . star".
 - Letters and digits are those of any script, and numerals such as ② count as digits. The replacement character is a symbol, so text in another encoding may be dropped as decoration.
 - A comment is all that follows its line's first semicolon, and never stops a listing from opening. A control character in it, such as a tab, a lone CR or an escape, counts as a space, and so does a line separator or a mark that turns the text's direction. Bytes that aren't UTF-8 are told as the replacement character.
 - A page of comments has up to 63 words, where a long word counts once for every 40 bytes. It ends with its last whole sentence, or gets a full stop if it has none.

@@ -93,6 +93,32 @@ An instruction has the comment on its own line, and those on the lines between i
 
 Decoration is left out. A symbol is any character but a letter, a digit or blank space, and a control character counts as blank space. A comment with no letter or digit is skipped, and leading semicolons are dropped. Three or more of one symbol in a row count as a space at either end of a comment, and four or more do anywhere. Any stretch of blank space is told as one space.
 
+Commas, full stops, colons, apostrophes and underscores stay. So does a `?` or `!` that ends a word, which ends a sentence and gets no full stop. Every other ASCII symbol is told by its name, so `if (c != 45)` is "if left paren c bang equals 45 right paren." Characters beyond ASCII are told as they're written. The names are:
+
+- `!` bang
+- `"` quote
+- `#` hash
+- `$` dollar
+- `%` percent
+- `&` ampersand
+- `(` left paren, and `)` right paren
+- `*` star
+- `+` plus
+- `-` dash
+- `/` slash
+- `;` semicolon
+- `<` less than, and `>` greater than
+- `=` equals
+- `?` question mark
+- `@` at sign
+- `[` left bracket, and `]` right bracket
+- `\` backslash
+- `^` caret
+- `` ` `` backtick
+- `{` left brace, and `}` right brace
+- `|` vertical bar
+- `~` tilde
+
 Comments of more than 63 words in all are told a page at a time, and `comment page 2` tells the second.
 
 ## The machine

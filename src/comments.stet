@@ -23,7 +23,7 @@ pub fn Comments.add(edit self, instruction: u32, written: [u8]) {
   words = wording.undecorated(written) else return
   edit told = @by_instruction.get_or_insert(instruction, "")
   if not told.is_empty() { told.push(' ') }
-  told.add(with_full_stop(words))
+  told.add(with_full_stop(wording.spelled_out(words)))
 }
 
 // Returns the first page of some comments, and the rest. The page ends with a sentence if it can.
@@ -49,5 +49,5 @@ fn first_word(text: Str) -> Str {
 }
 
 pub fn with_full_stop(words: Str) -> Text {
-  if words.ends_with(".") { words } else { "{words}." }
+  if words.bytes.last() is some('.' | '?' | '!') { words } else { "{words}." }
 }

@@ -10,8 +10,8 @@ fn told(written: [u8]) -> Text? {
 test told {
   " \tSkip  the HEADER \r"      => "Skip the HEADER."
   "done. "                      => "done."
-  "why?"                        => "why?."
-  "; r1 += 4; see: a"           => "r1 += 4; see: a."
+  "why?"                        => "why?"
+  "; r1 += 4; see: a"           => "r1 plus equals 4 semicolon see: a."
   "\u{a0}größe\u{3000}"         => "größe."
   concat(["caf".bytes, [0xe9]]) => "caf\u{fffd}."
   "; ; one"                     => "one."
@@ -22,6 +22,18 @@ test told {
   "-> ?"                        => none
   ""                            => none
   " \t\r"                       => none
+}
+
+test "a question mark or a bang stays only at the end of a word" {
+  expect told("what?! no!! f(x)? yes") == "what?! no!! f left paren x right paren? yes."
+  expect told("c!=45") == "c bang equals 45."
+  expect told("(why?) a?b:c") == "left paren why question mark right paren a question mark b:c."
+  expect told("!done, $? or ?") == "bang done, dollar question mark or question mark."
+}
+
+test "punctuation after a symbol stays with its name only at the end of a word" {
+  expect told("i++, j--: k*.") == "i plus plus, j dash dash: k star."
+  expect told("*.* a[i].next") == "star . star a left bracket i right bracket .next."
 }
 
 test "a control character counts as a space" {
@@ -38,7 +50,7 @@ test "any bytes are told as one printable sentence, or skipped" (written: List<u
   }
 
   expect said.chars.all(char => not char.is_unsafe_to_print())
-  expect said[0] != ' ' and said.ends_with(".")
+  expect said[0] != ' ' and said[said.size - 1] is '.' | '?' | '!'
 }
 
 test "whatever its decoration, just a comment's words are heard" (seed: u64) {

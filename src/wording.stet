@@ -80,3 +80,65 @@ fn is_letter_or_digit(char: Char) -> Bool {
   unicode.is_letter(char)
     or unicode.category(char) is :decimal_number | :letter_number | :other_number
 }
+
+// A screen reader may skip symbols, so these are told by name.
+table name_of(char: Char) -> Str? {
+  '!'  => "bang"
+  '"'  => "quote"
+  '#'  => "hash"
+  '$'  => "dollar"
+  '%'  => "percent"
+  '&'  => "ampersand"
+  '('  => "left paren"
+  ')'  => "right paren"
+  '*'  => "star"
+  '+'  => "plus"
+  '-'  => "dash"
+  '/'  => "slash"
+  ';'  => "semicolon"
+  '<'  => "less than"
+  '='  => "equals"
+  '>'  => "greater than"
+  '?'  => "question mark"
+  '@'  => "at sign"
+  '['  => "left bracket"
+  '\\' => "backslash"
+  ']'  => "right bracket"
+  '^'  => "caret"
+  '`'  => "backtick"
+  '{'  => "left brace"
+  '|'  => "vertical bar"
+  '}'  => "right brace"
+  '~'  => "tilde"
+  else => none
+}
+
+// Returns an undecorated comment with each symbol's name as separate words.
+pub fn spelled_out(comment: Str) -> Text {
+  var told = ""
+  for word in comment.split(' ') {
+    if not told.is_empty() { told.push(' ') }
+    body = without_punctuation(word)
+    var is_first = true, follows_name = false
+    for char in body.chars {
+      name = name_of(char)
+      if not is_first and (follows_name or name is not none) { told.push(' ') }
+      if name is some(words) { told.add(words) } else { told.push_char(char) }
+      (is_first, follows_name) = (false, name is not none)
+    }
+
+    told.add(word[body.size..])
+  }
+
+  told
+}
+
+const marks = ascii_set("?!")
+const pauses = ascii_set(",.:")
+
+// Leaves off the punctuation that ends a word. With no letter or digit before it, as in `$?`, a
+// mark is a symbol like any other.
+fn without_punctuation(word: Str) -> Str {
+  unmarked = word.trim_end_chars(marks)
+  (if unmarked.chars.any(is_letter_or_digit) { unmarked } else { word }).trim_end_chars(pauses)
+}

@@ -15,7 +15,8 @@ pub data Listing {
 // An instruction, with the spoken names of what it reads and changes.
 pub data Code { text: Text, reads: List<Text> = [], changes: List<Text> = [] }
 
-// Writes a routine with this flow, but for one more instruction at the end, which returns.
+// Writes a routine with this flow, but for one more instruction at the end, which returns or lets
+// the listing end.
 pub fn random_listing(flow: [List<Int>], edit rng: Rng) -> Listing {
   caller = flow.size + 1
   targeted = Set.of(flow.flat_map(targets => targets))
@@ -41,6 +42,10 @@ pub fn random_listing(flow: [List<Int>], edit rng: Rng) -> Listing {
     listing.lines.push(lines.size)
     listing.labels.push(labels)
     listing.code.push(code)
+  }
+
+  for label in ["L{caller}", "also{caller}"] {
+    if rng.chance(0.3) { lines.push("{label}: ; Too late.") }
   }
 
   listing.text = lines.join("\n") + "\n; The end.\n"
@@ -85,6 +90,11 @@ fn random_code(node: Int, targets: [Int], caller: Int, variety: F64, edit rng: R
   names = List.filled_by(3, _ => "r{if rng.chance(variety) { rng.below(16) } else { 0 }}")
   (a, b, c) = (names[0], names[1], names[2])
   match targets {
+    _ if node + 1 == caller and rng.chance(0.6) => if rng.chance(0.5) {
+      call_code()
+    } else {
+      Code { text: "nop" }
+    }
     [target] if target == caller => Code { text: "ret {a}", reads: [a] }
     [next] if next == node + 1 => if rng.chance(variety) {
       plain_code(a, b, c, edit rng)
@@ -105,11 +115,13 @@ fn plain_code(a: Str, b: Str, c: Str, edit rng: Rng) -> Code {
     3 => Code { text: "store {a}, -8", reads: [a], changes: ["memory"] }
     4 => Code { text: "in {a}", reads: ["input"], changes: [a] }
     5 => Code { text: "out {a}", reads: [a], changes: ["output"] }
-    else => {
-      passed: List<Text> = ["r0", "r1", "r2", "r3", "memory"]
-      Code { text: "call f", reads: passed + ["input"], changes: passed + ["output"] }
-    }
+    else => call_code()
   }
+}
+
+fn call_code() -> Code {
+  passed: List<Text> = ["r0", "r1", "r2", "r3", "memory"]
+  Code { text: "call f", reads: passed + ["input"], changes: passed + ["output"] }
 }
 
 // Writes a routine with this flow, where each node is one of `codes` and then a switch on r1.

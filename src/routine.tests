@@ -83,6 +83,33 @@ test mistake_in {
   "a: beq r1, 0, a" => "1 runs_off_end"
 }
 
+test "only a call, a nop or an instruction that never goes on can end a listing" {
+  (last, mistake) = each(
+    ("call f", "none"),
+    ("call end", "none"),
+    ("nop", "none"),
+    ("ret", "none"),
+    ("jump a", "none"),
+    ("switch r1, a", "none"),
+    ("move r1, 0", "2 runs_off_end"),
+    ("add r1, r1, 1", "2 runs_off_end"),
+    ("load r1, 0", "2 runs_off_end"),
+    ("store r1, 0", "2 runs_off_end"),
+    ("in r1", "2 runs_off_end"),
+    ("out r1", "2 runs_off_end"),
+    ("beq r1, 0, a", "2 runs_off_end"),
+  )
+
+  expect mistake_in("a: nop\n{last}{each("", "\n", "\nend:", "\nend: ; a\n\nalso:\n")}") == mistake
+}
+
+test "a label after the last instruction is refused if any instruction goes to it" {
+  code = each("jump end", "beq r0, 0, end", "switch r0, a, end")
+  listing = each("a: {code}\nret r0\n", "a: ret\n{code}\n")
+  expect mistake_in("{listing}end:") == "3 trailing_label"
+  expect mistake_in("{listing}before:\nend:\nafter:") == "4 trailing_label"
+}
+
 test "a damaged listing is refused, or has a sound flow graph" (position: u16, new_byte: u8?) {
   var listing = copy sample.bytes
   index = Int(position) % listing.size

@@ -174,6 +174,10 @@ test "every line, count and register in a description is true of the listing" (s
       "It goes back to its start from line {tour.listing.lines[from].with_commas()}."
     })
 
+    start = tour.start(stop)
+    is_last = stop.kind is none and start == tour.listing.code.size - 1
+    expect said.ends_with(". The listing ends here.")
+      == (is_last and not tour.listing.code[start].text.starts_with("ret"))
     if stop.kind is none { continue }
 
     check_control_note(tour, stop, said)

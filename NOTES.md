@@ -53,4 +53,5 @@
 - A page of comments has up to 63 words, where a long word counts once for every 40 bytes. It ends with its last whole sentence, or gets a full stop if it has none.
 - A listing's lines end with LF or CR LF. A lone CR doesn't end a line or a comment.
 - Typed numbers may have commas. Commands ignore case, but labels and listings don't.
-- Of a listing's mistakes, only one is reported, and those in label definitions come first.
+- A label after the last instruction still needs a valid name that no other label has. It's refused even if only unreachable code goes to it, but a call of the same name doesn't go to it.
+- Of a listing's mistakes, only one is reported, and a label with a bad or repeated name comes first.

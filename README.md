@@ -129,12 +129,14 @@ It has the registers r0 to r15, memory, an input and an output. A listing has an
 - `add r1, r2, value` sets r1 to r2 plus the value. `sub`, `mul`, `div`, `rem`, `band`, `bor`, `xor`, `shl` and `shr` have the same form.
 - `load r1, value` and `store r1, value` read and write memory at that address.
 - `in r1` reads input, and `out value` writes output.
-- `call name` counts as reading r0 to r3, memory and input, and as changing r0 to r3, memory and output.
+- `call name` counts as reading r0 to r3, memory and input, and as changing r0 to r3, memory and output. Every call is assumed to return, even `call abort`.
 - `nop` does nothing.
 - `jump label` goes to the label.
 - `beq r1, value, label` goes to the label if r1 equals the value. `bne`, `blt`, `ble`, `bgt` and `bge` make the other comparisons.
 - `switch r1, first, second, other` goes to the first label if r1 is 0, and so on. The last label takes every other value.
 - `ret` or `ret value` returns.
+
+A listing has to end with `ret`, `jump`, `switch`, `call` or `nop`, and any other ending is refused. Going on from a last `call` or `nop` counts as returning to the caller, as by a bare `ret`, and that instruction's description ends with "The listing ends here." A label after the last instruction is ignored, unless an instruction goes to it, and then the listing is refused.
 
 ## What's proved and what's tested
 

@@ -10,13 +10,14 @@ pub const max_listing_bytes = 2_000_000_000
 pub type Routine {
   pub readonly instructions: List<Instruction> = [],
   pub readonly lines: List<u32> = [],  // Each instruction's line in the listing.
-  // A node for each instruction, and a last one for the caller, which every `ret` leads to.
-  // A branch's first edge is the one that's taken if its test is true.
+  // A node for each instruction, and a last one for the caller, which every `ret` leads to, as does
+  // a last `call` or `nop`. A branch's first edge is the one that's taken if its test is true.
   pub readonly flow: Graph = Graph.new(),
   pub readonly labels: Map<Text, u32> = Map(),
   pub readonly callees: List<Text> = [],
   pub readonly comments: Comments = Comments(),
-  labeled: List<u32> = [],  // The values of `labels`, which are in rising order.
+  labeled: List<u32> = [],                  // The values of `labels`, which are in rising order.
+  trailing_labels: Map<Text, Int> = Map(),  // The lines of those after the last instruction.
 }
 
 pub table Problem     | message: Str {
@@ -42,6 +43,11 @@ pub fn Routine.instruction_or_nop(self, node: u32) -> Instruction {
   @instructions.get(node) else :nop
 }
 
+// Whether control goes on past the listing's end from here, which counts as returning.
+pub fn Routine.runs_off_end_at(self, instruction: u32) -> Bool {
+  @is_caller(instruction + 1) and @instructions[instruction] is :call(_) | :nop
+}
+
 pub fn Routine.label_of(self, instruction: u32) -> Str? {
   at = @labeled.partition_point(labeled => labeled < instruction)
   if @labeled.get(at) == instruction { @labels.key_at(at) } else { none }
@@ -57,21 +63,21 @@ pub fn parse(listing: [u8]) -> Routine {
   require listing.size <= max_listing_bytes
 
   // Labels are collected first, since a jump may name a later one.
-  var routine = Routine {}, count = 0, unfollowed_label: Int? = none
+  var routine = Routine {}, count = 0, unfollowed_lines = List<Int>()
   each_statement(listing, (line, label, code, _) => {
     if label is some(name) {
       routine.add_label(name, u32(count))
-      unfollowed_label = line
+      unfollowed_lines.push(line)
     }
 
     if not code.is_empty() {
       count += 1
-      unfollowed_label = none
+      unfollowed_lines.clear()
     }
   })
 
   if count == 0 { fail Mistake { line: none, problem: :empty } }
-  if unfollowed_label is some(line) { fail Mistake { line, problem: :trailing_label } }
+  for line in reverse unfollowed_lines { routine.set_aside_last_label(line) }
 
   each_statement(listing, (line, _, code, comment) => {
     // A comment belongs to the instruction on its line, or else to the next one.
@@ -85,7 +91,7 @@ pub fn parse(listing: [u8]) -> Routine {
 }
 
 // Passes on each line's number, label, code and comment, and adds the line's number to any problem.
-fn each_statement(listing: [u8], handle: fn(Int, [u8]?, [u8], [u8]?) fails Problem) {
+fn each_statement(listing: [u8], handle: fn(Int, [u8]?, [u8], [u8]?) fails Problem | Mistake) {
   var line = 0
   for text in (listing.strip_prefix("\u{feff}") else listing).split('\n') {
     line += 1
@@ -93,13 +99,20 @@ fn each_statement(listing: [u8], handle: fn(Int, [u8]?, [u8], [u8]?) fails Probl
     (first, rest) = statement.cut(':')
     label = if rest is none { none } else { first.trim() }
     code = (rest else first).trim()
-    handle(line, label, code, comment) catch problem { fail Mistake { line, problem } }
+    handle(line, label, code, comment) catch Problem(problem) { fail Mistake { line, problem } }
   }
 }
 
 fn Routine.add_label(edit self, word: [u8], instruction: u32) {
   if @labels.put(parse_name(word), instruction) is not none { fail Problem.repeated_label }
   @labeled.push(instruction)
+}
+
+fn Routine.set_aside_last_label(edit self, line: Int) {
+  name = copy @labels.key_at(@labels.size - 1)
+  @labels.swap_remove(name)
+  @labeled.truncate(@labels.size)
+  @trailing_labels[name] = line
 }
 
 fn Routine.add_instruction(edit self, code: [u8], line: u32, caller: Int) {
@@ -118,7 +131,7 @@ fn Routine.add_instruction(edit self, code: [u8], line: u32, caller: Int) {
   if not words.is_finished() { fail Problem.extra_operand }
   if instruction is not (:jump | :switch(_) | :ret(_)) {
     next = @instructions.size + 1
-    if next == caller { fail Problem.runs_off_end }
+    if next == caller and instruction is not (:call(_) | :nop) { fail Problem.runs_off_end }
     @flow.add(next)
   }
 
@@ -128,7 +141,11 @@ fn Routine.add_instruction(edit self, code: [u8], line: u32, caller: Int) {
 }
 
 fn Routine.add_edge_to(edit self, label: Str) {
-  target = @labels.get(label) else fail Problem.unknown_label
+  target = @labels.get(label) else {
+    line = @trailing_labels.get(label) else fail Problem.unknown_label
+    fail Mistake { line, problem: :trailing_label }
+  }
+
   @flow.add(target)
 }
 

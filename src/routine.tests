@@ -71,7 +71,10 @@ test mistake_in {
   ": ret"           => "1 bad_name"
   "call a+b\nret"   => "1 bad_name"
   "a: nop\na: ret"  => "2 repeated_label"
-  "ret\na:\n"       => "2 trailing_label"
+  "a: ret\na:"      => "2 repeated_label"
+  "ret\n9a:"        => "2 bad_name"
+  "ret\na:\n"       => "none"
+  "jump a\na:\n"    => "2 trailing_label"
   "jump a"          => "1 unknown_label"
   "nop\nfly\nret"   => "2 unknown_instruction"
   "add r1, r2\nret" => "1 missing_operand"

@@ -525,6 +525,37 @@ test "a comment is cut only if it's too long for a page, even if it's one word o
   expect last_answer(spaced, "comment") == "Comment: far apart."
 }
 
+const continued = ", continued in comment page 2."
+
+test "a page with no whole sentence says that it's continued" {
+  opening = "the buffer that this routine returns is shared with the cache and with every other "
+    + "caller that has asked for the same key since the last flush, and it stays valid until the "
+    + "next flush, which may come at any time after this routine returns, so whatever else may "
+    + "happen and however large or small the buffer is by then, please really do"
+  words = "word ".repeat(61) + "word"
+  outline = outline_of("nop ; {opening} not free this / ; Is it shared? / ret ; {words}")
+  expect last_answer(outline, "comment") == "Comment: {opening}{continued}"
+  expect last_answer(outline, "comment page 2") == "Comment: not free this."
+  expect last_answer(outline, "comment page 3") == "No such page. This has 2 pages."
+  expect last_answer(outline, "line 3; comment")
+    == "Comment: Is it shared? For more, type comment page 2."
+  expect last_answer(outline, "line 3; comment page 2") == "Comment: {words}."
+}
+
+test "a word that doesn't fit moves whole to the next page" {
+  words = "word ".repeat(61) + "word"
+  long = "limit_in_bytes_of_the_receive_buffer_for_each_connection_that_is_still_open_at_65536"
+  (written, first, second) = each(
+    ("{" ".repeat(37)}never free it", " never", "free it."),
+    (long, "", "{long}."),
+    ("i++", " i", "plus plus."),
+  )
+
+  outline = outline_of("ret ; {words} {written}")
+  expect last_answer(outline, "comment") == "Comment: {words}{first}{continued}"
+  expect last_answer(outline, "comment page 2") == "Comment: {second}"
+}
+
 test "reads a long list a page at a time" {
   outline = outline_of("switch r1 a b a b a b a / a: ret / b: ret")
   expect last_answer(outline, "in; ways")

@@ -758,7 +758,8 @@ fn whole_answer(tour: Tour, here: Int, line: Str) -> Text {
   var browser = Browser { here: tour.stops[here].part }
   said = browser.obey(tour.outline, command.parse(line) else panic("it isn't a command"))
   check_speakable(said)
-  (page, some(more)) = said.cut_text("For more, type ") else return said
+  worded = said.replace(", continued in ", " For more, type ")
+  (page, some(more)) = worded.cut_text("For more, type ") else return said
   page + whole_answer(tour, here, more.trim_suffix("."))
 }
 
@@ -804,6 +805,47 @@ test "the pages of long comments are short, and have every sentence once, in ord
   sentences =
     List.filled_by(rng.between(1, 60), number => "{"and ".repeat(rng.below(19))}{number}.")
   expect whole_comment(sentences) == sentences.join(" ")
+}
+
+// Pages some words as README.md says, if each would fit on a page by itself.
+fn expected_pages(words: [remarks.Word]) -> List<Text> {
+  var pages = List<Text>(), rest = words
+  while not rest.is_empty() {
+    var size = 0, count = 0
+    while rest.get(size) is some(word) and count + word.text.size.ceil_div(40) <= 63 {
+      count += word.text.size.ceil_div(40)
+      size += 1
+    }
+
+    last_end = rest[..size].find_last_where(word => word.ends_sentence)
+    if last_end is some(last) { size = last + 1 }
+    ending = if size == rest.size {
+      ""
+    } else if last_end is none {
+      ", continued in comment page {pages.size + 2}."
+    } else {
+      " For more, type comment page {pages.size + 2}."
+    }
+
+    pages.push("Comment: {rest[..size].map(word => copy word.text).join(" ")}{ending}")
+    rest = rest[size..]
+  }
+
+  pages
+}
+
+test "a page has whole words, and ends a sentence only where its author did" (seed: u64) {
+  var rng = random.new(seed)
+  (written, words) = remarks.passage(edit rng)
+  outline = Outline(routine.parse("; {written}\nret"))
+  pages = expected_pages(words)
+  for index, page in pages {
+    expect last_answer(outline, "comment page {index + 1}") == page
+    check_speakable(page)
+  }
+
+  expect last_answer(outline, "comment page {pages.size + 1}")
+    == "No such page. This has {pages.size.with_noun("page")}."
 }
 
 // Returns all the pages of these comments, and checks that each is plain.

@@ -60,6 +60,48 @@ pub fn sentence(symbol_count: Int, edit rng: Rng) -> Remark {
   Remark { written: written + ending, heard: heard + if ending == "" { "." } else { ending } }
 }
 
+// A word as it should be heard.
+pub data Word { text: Text, ends_sentence: Bool }
+
+// Writes comment lines whose sentences may be longer than a page, and whose words may fill one.
+pub fn passage(edit rng: Rng) -> (Text, List<Word>) {
+  var written = "", words = List<Word>()
+  for _ in 0..rng.between(1, 12) {
+    for _ in 0..rng.below(rng.between(1, 150)) {
+      remark = inner_word(edit rng)
+      written.add(remark.written + " ".repeat(1 + rng.below(2) * rng.below(50)))
+      for text in remark.heard.words() { words.push(Word { text, ends_sentence: false }) }
+    }
+
+    ending = ["", ".", "?", "!"][rng.below(4)]
+    written.add("end{ending}{if ending == "" or rng.chance(0.3) { "\n; " } else { " " }}")
+    words.push(Word { text: "end{if ending == "" { "." } else { ending }}", ends_sentence: true })
+  }
+
+  (written, words)
+}
+
+// Some of these have a full stop or a mark, but none ends a sentence.
+fn inner_word(edit rng: Rng) -> Remark {
+  (written, heard): (Text, Text) = match rng.below(60) {
+    0 => ("a.*b", "a. star b")
+    1 => ("a ? b", "a question mark b")
+    2 => ("f(x)", "f left paren x right paren")
+    3 => ("c!=1", "c bang equals 1")
+    4 | 5 => {
+      word = ["e.g.", "I.e.", "vs.", "1.5", "so...", "a . b"][rng.below(6)]
+      (word, word)
+    }
+    6 => {
+      word = "w".repeat(40 * rng.below(rng.between(1, 63)) + 20)
+      (word, word)
+    }
+    else => ("never", "never")
+  }
+
+  Remark { written, heard }
+}
+
 // Writes some words with decoration around and between them. None may begin or end with a symbol.
 pub fn decorated(words: [Text], edit rng: Rng) -> Text {
   var written = ";".repeat(rng.below(4)) + blank(0, edit rng)

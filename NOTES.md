@@ -1,7 +1,7 @@
 # Notes
 
 ## Open questions
-- **Should `comment` tell a very long comment, such as a licence, in one answer?** The ticket sets no limit, but rule 7 lets only `name` be long. We keep the rule, and tell all of it a page at a time.
+- **Which full stops inside a comment end a sentence, so that a page may end there?** We take one that ends a word, unless it's part of an ellipsis or follows e.g, i.e, etc, cf or vs. Any other abbreviation is mistaken for a sentence's end, though no full stop is ever added to it.
 
 ## Rules that must always hold
 1. Every instruction belongs to exactly one innermost region, and regions never partly overlap.
@@ -14,6 +14,7 @@
 8. A routine of a million instructions opens within seconds, however it's nested and however its jumps are arranged. At that size, a command that follows a value or finds a register, memory, input or output answers within a quarter of a second, and the others at once. That holds even if every instruction has a comment. The quarter of a second is for up to about 30 million jump targets in all.
 9. A source or a use is named exactly when some path carries the value there: none is missed, and none is made up. `needs` and `gives` are just as exact.
 10. A comment is heard only at the instruction that it belongs to, and at the regions that start there. It belongs to the instruction on its line, or else to the next one in the listing, or to none if there's no next one.
+11. Every letter and digit of a comment is heard once, in order, and no page ends a sentence that its author didn't. The end of a comment counts as the end of a sentence.
 
 ## Other rules
 - Values are ignored. Every test may go either way, even `bne r1, r1, top`.
@@ -50,7 +51,7 @@
 - A comma, full stop or colon after a named symbol joins the name only at the end of a word, as in "right paren,". So `*.*` is "star . star".
 - Letters and digits are those of any script, and numerals such as ② count as digits. The replacement character is a symbol, so text in another encoding may be dropped as decoration.
 - A comment is all that follows its line's first semicolon, and never stops a listing from opening. A control character in it, such as a tab, a lone CR or an escape, counts as a space, and so does a line separator or a mark that turns the text's direction. Bytes that aren't UTF-8 are told as the replacement character.
-- A page of comments has up to 63 words, where a long word counts once for every 40 bytes. It ends with its last whole sentence, or gets a full stop if it has none.
+- On a page of comments, a long word counts once for every 40 bytes, including the space before it. One that's too long for any page fills what's left of this one. A name such as "left paren" is two words, which a page may part. A comma just before ", continued" isn't doubled.
 - A listing's lines end with LF or CR LF. A lone CR doesn't end a line or a comment.
 - Typed numbers may have commas. Commands ignore case, but labels and listings don't.
 - A label after the last instruction still needs a valid name that no other label has. It's refused even if only unreachable code goes to it, but a call of the same name doesn't go to it.

@@ -119,7 +119,7 @@ Commas, full stops, colons, apostrophes and underscores stay. So does a `?` or `
 - `|` vertical bar
 - `~` tilde
 
-Comments of more than 63 words in all are told a page at a time, and `comment page 2` tells the second.
+Comments of more than 63 words in all, counted as they're told, come a page at a time, and `comment page 2` tells the second. A page ends with its last whole sentence. If it has none, it ends with ", continued in comment page 2." A word that doesn't fit moves whole to the next page, unless it's too long for any page.
 
 ## The machine
 

@@ -507,25 +507,24 @@ test "tells long comments a page at a time" {
   expect last_answer(outline_of("ret"), "comment page 2") == no_comment
 }
 
+const continued = ", continued in comment page 2."
+
 test "a comment is cut only if it's too long for a page, even if it's one word or mostly blank" {
-  more = "For more, type comment page 2."
   full = "go ".repeat(62) + "on"
   expect last_answer(outline_of("ret ; {full}"), "comment") == "Comment: {full}."
-  expect last_answer(outline_of("ret ; {full} now"), "comment") == "Comment: {full}. {more}"
+  expect last_answer(outline_of("ret ; {full} now"), "comment") == "Comment: {full}{continued}"
   expect last_answer(outline_of("ret ; {full} now"), "comment page 2") == "Comment: now."
 
   exact = "a".repeat(63 * 40)
   expect last_answer(outline_of("ret ; {exact}"), "comment") == "Comment: {exact}."
 
   word = "語".repeat(63 * 13)  // Only 13 of these fit in 40 bytes.
-  expect last_answer(outline_of("ret ; {word}末"), "comment") == "Comment: {word}. {more}"
+  expect last_answer(outline_of("ret ; {word}末"), "comment") == "Comment: {word}{continued}"
   expect last_answer(outline_of("ret ; {word}末"), "comment page 2") == "Comment: 末."
 
   spaced = outline_of("ret ; far{" ".repeat(9000)}apart")
   expect last_answer(spaced, "comment") == "Comment: far apart."
 }
-
-const continued = ", continued in comment page 2."
 
 test "a page with no whole sentence says that it's continued" {
   opening = "the buffer that this routine returns is shared with the cache and with every other "
@@ -554,6 +553,23 @@ test "a word that doesn't fit moves whole to the next page" {
   outline = outline_of("ret ; {words} {written}")
   expect last_answer(outline, "comment") == "Comment: {words}{first}{continued}"
   expect last_answer(outline, "comment page 2") == "Comment: {second}"
+}
+
+test "a word is cut only if no page could hold it, and keeps its punctuation" {
+  longest = "a".repeat(63 * 40)
+  ending = each(".", "?", "!")
+  moved = outline_of("ret ; see {longest}{ending}")
+  expect last_answer(moved, "comment") == "Comment: see{continued}"
+  expect last_answer(moved, "comment page 2") == "Comment: {longest}{ending}"
+
+  cut = outline_of("ret ; see {longest}b{ending}")
+  expect last_answer(cut, "comment") == "Comment: see {longest[41..]}{continued}"
+  expect last_answer(cut, "comment page 2") == "Comment: {longest[..41]}b{ending}"
+}
+
+test "a page that ends with a comma doesn't get another" {
+  full = "go ".repeat(62) + "on"
+  expect comment_on("{full}, now") == "Comment: {full}{continued}"
 }
 
 test "reads a long list a page at a time" {

@@ -5,14 +5,14 @@ import ./wording
 // said around it, a page comes to no more than 70.
 const page_word_count = 63
 
-// A longer word, with the spaces before it, counts as several.
+// A longer word, with the space before it, counts as several.
 const word_size = 40
 
 pub type Comments { by_instruction: Map<u32, Text> }
 
 pub fn Comments.new() -> Comments { Comments { by_instruction: Map() } }
 
-// Returns an instruction's comments, as one sentence after another.
+// Returns an instruction's comments, with a line feed after each sentence.
 pub fn Comments.at(self, instruction: u32) -> Str? { (try @by_instruction.get(instruction))[..] }
 
 // Adds a comment, which may be in any encoding, after the instruction's earlier ones.
@@ -21,33 +21,71 @@ pub fn Comments.add(edit self, instruction: u32, written: [u8]) {
   claim every other: u32 { other == instruction or @at(other) == (old self).at(other) }
 
   words = wording.undecorated(written) else return
-  edit told = @by_instruction.get_or_insert(instruction, "")
-  if not told.is_empty() { told.push(' ') }
-  told.add(with_full_stop(wording.spelled_out(words)))
+  wording.add_sentences(edit @by_instruction.get_or_insert(instruction, ""), words)
 }
 
-// Returns the first page of some comments, and the rest. The page ends with a sentence if it can.
-pub fn cut_page(told: Str) -> (Str, Str) {
+// What comes after a page.
+pub type Sequel = nothing | next_sentence | rest_of_sentence
+
+pub data Page { words: Text, sequel: Sequel }
+pub data NoSuchPage { page_count: Int }
+
+// Returns a page of an instruction's comments, counting from 1.
+pub fn page(told: Str, wanted: Int) -> Page {
+  var rest = told, number = 0
+  while not rest.is_empty() {
+    (words, after) = cut_page(rest)
+    rest = after.trim_start()
+    number += 1
+    if number != wanted { continue }
+    sequel: Sequel = if rest.is_empty() {
+      :nothing
+    } else if after.starts_with("\n") {
+      :next_sentence
+    } else {
+      :rest_of_sentence
+    }
+
+    return Page { words: words.replace("\n", " "), sequel }
+  }
+
+  fail NoSuchPage { page_count: number }
+}
+
+// Returns the first page of some comments, and the rest. The page ends with a sentence if it can,
+// and otherwise with a word, unless that word is too long for any page.
+fn cut_page(told: Str) -> (Str, Str) {
   // Nothing is lost, and a page is at most 63 words of 40 bytes, and a full stop.
   claim result.0 + result.1 == told
   claim told.is_empty() or 0 < result.0.size <= 2521
 
-  var end = 0
-  for _ in 0..page_word_count { end += first_word(told[end..]).size }
-  if told.get(end) == '.' { end += 1 }  // A full stop stays with its word.
-  if end < told.size and told.bytes[..end + 1].find_last_bytes(". ") is some(stop) {
-    end = stop + 1
+  var end = fitting_size(told)
+  reach = told.bytes.first_items(end + 1)
+  if reach.find_last('\n') is some(stop) and stop > 0 {
+    end = stop
+  } else if reach.find_last(' ') is some(gap) and gap > 0 and first_word_fits(told[gap + 1..]) {
+    end = gap
   }
 
   (told[..end], told[end..])
 }
 
-fn first_word(text: Str) -> Str {
-  longest = text.first_bytes(word_size)
-  start = longest.skip(0, " ")
-  longest[..start + longest.bytes[start..].find_or_end(' ')]
+const breaks = ascii_set(" \n")
+
+fn first_word_fits(told: Str) -> Bool {
+  told.bytes.first_items(fitting_size(told) + 1).find_in(breaks) is not none
 }
 
-pub fn with_full_stop(words: Str) -> Text {
-  if words.bytes.last() is some('.' | '?' | '!') { words } else { "{words}." }
+fn fitting_size(told: Str) -> Int {
+  var end = 0
+  for _ in 0..page_word_count { end += first_word(told[end..]).size }
+
+  // Punctuation stays with its word.
+  if told.get(end) is some('.' | '?' | '!' | ',' | ':') { end + 1 } else { end }
+}
+
+fn first_word(text: Str) -> Str {
+  longest = text.first_bytes(word_size)
+  start = longest.skip(0, breaks)
+  longest[..start + longest.bytes[start..].find_in_or_end(breaks)]
 }

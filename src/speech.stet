@@ -205,18 +205,13 @@ pub fn full_names(outline: Outline, part: Part) -> Text {
 // Tells a page of the comments of the instruction where a part starts.
 pub fn comment(outline: Outline, part: Part, wanted: Int) -> Text {
   told = outline.routine.comments.at(outline.start_of(part)) else return "There is no comment here."
-  var rest = told, number = 0
-  while not rest.is_empty() {
-    (words, after) = comments.cut_page(rest)
-    rest = after.trim_start()
-    number += 1
-    if number != wanted { continue }
-    said = "Comment: {comments.with_full_stop(words.trim_end())}"
-    if rest.is_empty() { return said }
-    return "{said} For more, type comment page {(number + 1).with_commas()}."
+  found = comments.page(told, wanted) catch e { return no_such("page", e.page_count) }
+  next = "comment page {(wanted + 1).with_commas()}"
+  match found.sequel {
+    :nothing => "Comment: {found.words}"
+    :next_sentence => "Comment: {found.words} For more, type {next}."
+    :rest_of_sentence => "Comment: {found.words.trim_suffix(",")}, continued in {next}."
   }
-
-  no_such("page", number)
 }
 
 pub fn summary(outline: Outline) -> Text {

@@ -113,24 +113,43 @@ table name_of(char: Char) -> Str? {
   else => none
 }
 
-// Returns an undecorated comment with each symbol's name as separate words.
-pub fn spelled_out(comment: Str) -> Text {
-  var told = ""
-  for word in comment.split(' ') {
-    if not told.is_empty() { told.push(' ') }
+// Adds an undecorated comment to those in `told`, with a line feed after each sentence. A full stop
+// alone wouldn't show where one ends, since `a.*b` is told as "a. star b".
+pub fn add_sentences(edit told: Text, comment: Str) {
+  var rest = comment
+  loop {
+    (word, more) = rest.cut(' ')
     body = without_punctuation(word)
-    var is_first = true, follows_name = false
-    for char in body.chars {
-      name = name_of(char)
-      if not is_first and (follows_name or name is not none) { told.push(' ') }
-      if name is some(words) { told.add(words) } else { told.push_char(char) }
-      (is_first, follows_name) = (false, name is not none)
+    punctuation = word[body.size..]
+    add_spelled_out(edit told, body)
+    told.add(punctuation)
+    rest = more else {
+      if punctuation.bytes.last() is not some('.' | '?' | '!') { told.push('.') }
+      told.push('\n')
+      return
     }
 
-    told.add(word[body.size..])
+    told.push(if ends_sentence(body, punctuation) { '\n' } else { ' ' })
   }
+}
 
-  told
+fn add_spelled_out(edit told: Text, word: Str) {
+  var is_first = true, follows_name = false
+  for char in word.chars {
+    name = name_of(char)
+    if not is_first and (follows_name or name is not none) { told.push(' ') }
+    if name is some(words) { told.add(words) } else { told.push_char(char) }
+    (is_first, follows_name) = (false, name is not none)
+  }
+}
+
+const abbreviations: List<Text> = ["e.g", "i.e", "etc", "cf", "vs"]
+
+// Whether a word ends a sentence, when more of its comment follows.
+fn ends_sentence(body: Str, punctuation: Str) -> Bool {
+  if punctuation != "." { return punctuation.bytes.last() is some('?' | '!') }
+  (_, last) = unicode.split_suffix_where(body, char => char == '.' or is_letter_or_digit(char))
+  not body.is_empty() and not abbreviations.any(short => last.equals_no_case_ascii(short))
 }
 
 const marks = ascii_set("?!")

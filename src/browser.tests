@@ -871,6 +871,12 @@ fn whole_comment(written: [Text]) -> Text {
   whole_answer(Tour.of(listing), 0, "comment").replace("Comment: ", "")
 }
 
+test "a mark is told the same way however far into the comments it is" {
+  opening = "a".repeat(each(1..=5))
+  expect whole_comment(["{opening}{" ? a?".repeat(2000)}"])
+    == "{opening}{" question mark a?".repeat(2000)}"
+}
+
 fn letters_and_digits(text: Str) -> List<Char> {
   text.chars.filter(c => unicode.is_letter(c) or unicode.is_digit(c))
 }

@@ -1,4 +1,4 @@
-// Keeps a listing's comments as they're told to a listener.
+// Keeps a listing's comments, and tells them a page at a time.
 import ./wording
 
 // An answer has to be short, so long comments are told a page at a time. With the words that are
@@ -8,11 +8,15 @@ const page_word_count = 63
 // A longer word, with the space before it, counts as several.
 const word_size = 40
 
+// `cut_page` looks at a page, and at a word as long as a page beyond it. This is more than that.
+const look_ahead = 3 * page_word_count * word_size
+
 pub type Comments { by_instruction: Map<u32, Text> }
 
 pub fn Comments.new() -> Comments { Comments { by_instruction: Map() } }
 
-// Returns an instruction's comments, with a line feed after each sentence.
+// Returns an instruction's comments, with a line feed after each sentence. Their symbols aren't
+// named yet, since the names can take ten times the memory.
 pub fn Comments.at(self, instruction: u32) -> Str? { (try @by_instruction.get(instruction))[..] }
 
 // Adds a comment, which may be in any encoding, after the instruction's earlier ones.
@@ -31,25 +35,31 @@ pub data Page { words: Text, sequel: Sequel }
 pub data NoSuchPage { page_count: Int }
 
 // Returns a page of an instruction's comments, counting from 1.
-pub fn page(told: Str, wanted: Int) -> Page {
-  var rest = told, number = 0
-  while not rest.is_empty() {
-    (words, after) = cut_page(rest)
+pub fn page(kept: Str, wanted: Int) -> Page {
+  var unnamed = kept, told = "", number = 0
+  loop {
+    piece = unnamed.first_bytes(look_ahead - told.size)
+    wording.add_named(edit told, piece)
+    unnamed = unnamed[piece.size..]
+    if told.is_empty() { fail NoSuchPage { page_count: number } }
+
+    (words, after) = cut_page(told)
     rest = after.trim_start()
     number += 1
-    if number != wanted { continue }
-    sequel: Sequel = if rest.is_empty() {
-      :nothing
-    } else if after.starts_with("\n") {
-      :next_sentence
-    } else {
-      :rest_of_sentence
+    if number == wanted {
+      sequel: Sequel = if rest.is_empty() {
+        :nothing
+      } else if after.starts_with("\n") {
+        :next_sentence
+      } else {
+        :rest_of_sentence
+      }
+
+      return Page { words: words.replace("\n", " "), sequel }
     }
 
-    return Page { words: words.replace("\n", " "), sequel }
+    told.replace_range(0, told.size - rest.size, "")
   }
-
-  fail NoSuchPage { page_count: number }
 }
 
 // Returns the first page of some comments, and the rest. The page ends with a sentence if it can,

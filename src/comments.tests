@@ -4,7 +4,8 @@ import ./remarks
 fn told(written: [u8]) -> Text? {
   var comments = Comments()
   comments.add(0, written)
-  sentences = try comments.at(0)
+  var sentences = ""
+  wording.add_named(edit sentences, try comments.at(0))
   sentences.lines().join(" ")
 }
 

@@ -204,8 +204,8 @@ pub fn full_names(outline: Outline, part: Part) -> Text {
 
 // Tells a page of the comments of the instruction where a part starts.
 pub fn comment(outline: Outline, part: Part, wanted: Int) -> Text {
-  told = outline.routine.comments.at(outline.start_of(part)) else return "There is no comment here."
-  found = comments.page(told, wanted) catch e { return no_such("page", e.page_count) }
+  kept = outline.routine.comments.at(outline.start_of(part)) else return "There is no comment here."
+  found = comments.page(kept, wanted) catch e { return no_such("page", e.page_count) }
   next = "comment page {(wanted + 1).with_commas()}"
   match found.sequel {
     :nothing => "Comment: {found.words}"

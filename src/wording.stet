@@ -82,7 +82,7 @@ fn is_letter_or_digit(char: Char) -> Bool {
 }
 
 // A screen reader may skip symbols, so these are told by name.
-table name_of(char: Char) -> Str? {
+table name_of(char: u8) -> Str? {
   '!'  => "bang"
   '"'  => "quote"
   '#'  => "hash"
@@ -113,34 +113,53 @@ table name_of(char: Char) -> Str? {
   else => none
 }
 
-// Adds an undecorated comment to those in `told`, with a line feed after each sentence. A full stop
+const named_symbols = ascii_set_where(char => name_of(char) is not none)
+
+// Adds an undecorated comment to those in `kept`, with a line feed after each sentence. A full stop
 // alone wouldn't show where one ends, since `a.*b` is told as "a. star b".
-pub fn add_sentences(edit told: Text, comment: Str) {
+pub fn add_sentences(edit kept: Text, comment: Str) {
   var rest = comment
   loop {
     (word, more) = rest.cut(' ')
     body = without_punctuation(word)
     punctuation = word[body.size..]
-    add_spelled_out(edit told, body)
-    told.add(punctuation)
+    add_apart(edit kept, body)
+    kept.add(punctuation)
     rest = more else {
-      if punctuation.bytes.last() is not some('.' | '?' | '!') { told.push('.') }
-      told.push('\n')
+      if punctuation.bytes.last() is not some('.' | '?' | '!') { kept.push('.') }
+      kept.push('\n')
       return
     }
 
-    told.push(if ends_sentence(body, punctuation) { '\n' } else { ' ' })
+    kept.push(if ends_sentence(body, punctuation) { '\n' } else { ' ' })
   }
 }
 
-fn add_spelled_out(edit told: Text, word: Str) {
-  var is_first = true, follows_name = false
-  for char in word.chars {
-    name = name_of(char)
-    if not is_first and (follows_name or name is not none) { told.push(' ') }
-    if name is some(words) { told.add(words) } else { told.push_char(char) }
-    (is_first, follows_name) = (false, name is not none)
+// Adds a word, and makes each of its named symbols a word by itself.
+fn add_apart(edit kept: Text, word: Str) {
+  var rest = word
+  loop {
+    size = if rest.find_in(named_symbols) is some(at) { max(at, 1) } else { rest.size }
+    kept.add(rest[..size])
+    rest = rest[size..]
+    if rest.is_empty() { return }
+    kept.push(' ')
   }
+}
+
+// Adds the next piece of what `add_sentences` wrote, with names in place of symbols.
+pub fn add_named(edit told: Text, piece: Str) {
+  var rest = piece
+  while rest.find_in(named_symbols) is some(at) {
+    told.add(rest[..at])
+
+    // One that doesn't begin a word is a mark that ends it.
+    begins_word = told.bytes.last() is none | some(' ' | '\n')
+    told.add(if begins_word and name_of(rest[at]) is some(name) { name } else { rest[at..at + 1] })
+    rest = rest[at + 1..]
+  }
+
+  told.add(rest)
 }
 
 const abbreviations: List<Text> = ["e.g", "i.e", "etc", "cf", "vs"]

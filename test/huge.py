@@ -207,6 +207,28 @@ def commented_dialogue(pick):
     yield "label end; comment", "There is no comment here."
 
 
+def commented_in_code():
+    yield from (f"add r1, r1, 1 ;; --- if (p->next[{i}] != 0) {{ n += *q++; }} ---" for i in range(SIZE))
+
+
+def in_code_dialogue(pick):
+    yield f"line {pick + 1}; comment", (
+        f"Comment: if left paren p dash greater than next left bracket {pick} right bracket bang equals 0 "
+        "right paren left brace n plus equals star q plus plus semicolon right brace."
+    )
+
+
+def one_long_comment():
+    yield "; " + "".join(f"{i}<" for i in range(SIZE))
+    yield from straight()
+
+
+def long_comment_dialogue(pick):
+    page = pick % min(1000, SIZE // 21 - 1) + 1
+    words = " ".join(f"{i} less than" for i in range(21 * (page - 1), 21 * page))
+    yield f"top; comment page {page}", f"Comment: {words}, continued in comment page {page + 1:,}."
+
+
 def long_header():
     yield from (f"; header line {i}" for i in range(SIZE))
     yield from commented()
@@ -233,6 +255,8 @@ SHAPES = [
     (random_jumps, random_jumps_dialogue, "and 1 tangle."),
     (unreachable, unreachable_dialogue, f"{SIZE + 1:,} instructions can never run"),
     (commented, commented_dialogue, f"{SIZE + 1:,} instructions, 0 loops"),
+    (commented_in_code, in_code_dialogue, f"{SIZE + 1:,} instructions, 0 loops"),
+    (one_long_comment, long_comment_dialogue, f"{SIZE + 1:,} instructions, 0 loops"),
     (long_header, long_header_dialogue, f"{SIZE + 1:,} instructions, 0 loops"),
 ]
 

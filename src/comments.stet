@@ -36,6 +36,9 @@ pub data NoSuchPage { page_count: Int }
 
 // Returns a page of an instruction's comments, counting from 1.
 pub fn page(kept: Str, wanted: Int) -> Page {
+  // The line feeds between sentences never break an answer's line.
+  claim if succeeds { not result.words.has('\n') }
+
   var unnamed = kept, told = "", number = 0
   loop {
     piece = unnamed.first_bytes(look_ahead - told.size)
@@ -68,6 +71,9 @@ fn cut_page(told: Str) -> (Str, Str) {
   // Nothing is lost, and a page is at most 63 words of 40 bytes, and a full stop.
   claim result.0 + result.1 == told
   claim told.is_empty() or 0 < result.0.size <= 2521
+
+  // A page that stops partway through a sentence has no whole one that it could have ended with.
+  claim result.1.get(0) == '\n' or every at in 1..result.0.size { result.0[at] != '\n' }
 
   var end = fitting_size(told)
   reach = told.bytes.first_items(end + 1)

@@ -11,10 +11,11 @@
 5. What a region is said to read and change is just what its instructions read and change.
 6. Going back always restores the previous position.
 7. No answer depends on visual layout: each is one line of short, plain sentences, even a comment. Only the answer to `name` may be as long as a name is, and an author's long sentence stays one sentence.
-8. A routine of a million instructions opens within seconds, however it's nested and however its jumps are arranged. At that size, a command that follows a value or finds a register, memory, input or output answers within a quarter of a second, and the others at once. That holds even if every instruction has a comment. The quarter of a second is for up to about 30 million jump targets in all.
+8. A routine of a million instructions opens within seconds, however it's nested and however its jumps are arranged. At that size, a command that follows a value or finds a register, memory, input or output answers within a quarter of a second, and the others at once. That holds even if every instruction has a comment. These times needn't cover many millions of scattered switch labels, so long as README.md says so.
 9. A source or a use is named exactly when some path carries the value there: none is missed, and none is made up. `needs` and `gives` are just as exact.
 10. A comment is heard only at the instruction that it belongs to, and at the regions that start there. It belongs to the instruction on its line, or else to the next one in the listing, or to none if there's no next one.
 11. Every letter and digit of a comment is heard once, in order, and no page ends a sentence that its author didn't. The end of a comment counts as the end of a sentence.
+12. A listing that has opened in an earlier version still opens.
 
 ## Other rules
 - Values are ignored. Every test may go either way, even `bne r1, r1, top`.

@@ -159,8 +159,8 @@ These are proved with no such check:
 - Back restores the position before the latest move, and can then undo the move before that. Questions change neither the position nor the history. Where a move takes you is only tested.
 - Whenever a move or back changes your position, the answer is the description that `here` gives of the new one. So after a move, back says just what `here` said before it.
 - Adding a comment to one instruction changes no other instruction's comments. That each comment is kept, in order and with the right instruction, is only tested.
-- Cleaning a comment leaves no tab, LF, CR, escape or other byte below a space. That other control characters go too, and that the cleaned words are the ones told, is only tested.
-- Cutting a page from long comments loses no text, and the page is never empty or over 2,521 bytes. Where the cut falls, and the limit of 63 words, are only tested.
+- The first step in cleaning a comment leaves no tab, LF, CR, escape or other byte below a space, and a page's words never hold an LF. That other control characters go too, and that the cleaned words are the ones told, is only tested.
+- Cutting a page from long comments loses no text, and the page is never empty or over 2,521 bytes. A page that holds a sentence's end is cut at a sentence's end. Finding where sentences end, keeping words whole, the limit of 63 words and going from one page to the next are only tested.
 
 These are only tested:
 
@@ -170,10 +170,11 @@ These are only tested:
 - Each region has the right kind, and the right parts are said to be on a loop's way out. The order of parts is tested too, though only a few examples show which alternative is last. These tests go up to 800 instructions.
 - The answers. From every place in random listings of up to 500 instructions, each move and question is compared with a slow search. A region's lines, counts, reads and changes are checked against the listing, and so are the circle that a loop or a tangle names, which instructions say that a loop starts there, and the jump that they name. Each answer is one line of words, which is short unless it gives a long name in full.
 - Following values. `needs`, `gives`, `sources` and `uses` are compared with a slow search at every place in those listings, and in every flow graph of up to three steps with one or two targets each, whatever each step does to a register. How their lists are spoken and numbered, where `source`, `use` and `find r4` go, and the refusals are only tested.
-- Comments. At every place in those random listings, `comment` tells just what was written for the instruction that starts there. The pages of long comments have every sentence once, in order.
+- Comments. At every place in those random listings, `comment` tells just the words that were written for the instruction that starts there, with no decoration and with each symbol's name. The pages of long comments are compared with a slow model. Comments of random characters are checked for plainness as other answers are, though an author's sentence may be long, and every letter and digit has to be heard once, in order.
+- Endings. Those random listings end with `ret`, `call` or `nop`, and some with labels after that. The endings that are refused are tested by examples.
 - Reading a listing or a command, what a single instruction reads and changes, how it's spoken, and printing the answers.
-- Size and speed. Thirteen shapes of routine, of a million instructions each, are browsed in the built program, and whole answers are checked at about 50 places in each. Values are followed through six more. On four cores, a typical one opens in under a second, and one that's all random jumps in 3 or 4. Following a value, or `find r4`, takes up to about 0.02 seconds in ordinary code, 0.07 among random jumps, and 0.23 in a shape that was built to defeat the search. Every other command takes well under a millisecond, even a million levels deep, but for a far page of huge comments: the last page of a million-line header takes about 0.08 seconds. Memory, measured by hand, is about 250 bytes for each instruction in a typical routine. A short comment on every instruction adds about 100 bytes to each, and 0.3 seconds to opening. Each label of a switch adds to the time and the memory. A million switches with 30 random labels each take half a minute and 1.6 GB to open, and 0.23 seconds for a search.
+- Size and speed. Fifteen shapes of routine, of a million instructions each, are browsed in the built program, and whole answers are checked at about 50 places in each. Values are followed through six more. On four cores, a typical one opens in under a second, and one that's all random jumps in 3 or 4. Following a value, or `find r4`, takes up to about 0.02 seconds in ordinary code, 0.07 among random jumps, and 0.23 in a shape that was built to defeat the search. Every other command takes well under a millisecond, even a million levels deep, but for a far page of huge comments: the last page of a million-line header takes about 0.02 seconds. Memory, measured by hand, is about 250 bytes for each instruction in a typical routine. A short comment on every instruction adds about 100 bytes to each, and 0.4 seconds to opening. At the limit of 2 GB, comments take about 12 seconds and 4 GB to open if they're prose, and 26 seconds and 6 GB if they're all symbols. These times don't cover many millions of scattered switch labels, each of which adds to the time and the memory. A million switches with 30 random labels each take half a minute and 1.6 GB to open, and 0.23 seconds for a search.
 
 ## The code
 
-In src/, routine.stet reads the listing, walks.stet finds the code that can run, order.stet and layout.stet put it in reading order, spans.stet finds the regions, tree.stet nests them, region.stet checks and classifies them, and jumps.stet finds the jumps back. rules.stet defines what's proved of a region and of a jump back, and outline.stet holds the result. trails.stet searches for where a value goes, demand.stet works out in advance where each register is wanted, and values.stet answers from those two. paths.stet defines what's proved of them. command.stet, browser.stet and speech.stet hold the conversation.
+In src/, routine.stet reads the listing, walks.stet finds the code that can run, order.stet and layout.stet put it in reading order, spans.stet finds the regions, tree.stet nests them, region.stet checks and classifies them, and jumps.stet finds the jumps back. rules.stet defines what's proved of a region and of a jump back, and outline.stet holds the result. trails.stet searches for where a value goes, demand.stet works out in advance where each register is wanted, and values.stet answers from those two. paths.stet defines what's proved of them. wording.stet puts a comment into plain words, and comments.stet keeps the comments and cuts them into pages. command.stet, browser.stet and speech.stet hold the conversation.

@@ -6,7 +6,7 @@ fn told(written: [u8]) -> Text? {
   comments.add(0, written)
   var sentences = ""
   wording.add_named(edit sentences, try comments.at(0))
-  sentences.lines().join(" ")
+  sentences.trim_suffix("\n").replace("\n", " ")
 }
 
 test told {
@@ -20,6 +20,7 @@ test told {
   "==== --- ; one ... ***"      => "one."
   "..two.."                     => "..two.."
   "a→→→b→→→→c→→"                => "a→→→b c→→."
+  "\u{feff}\u{0}0"              => "\u{feff} 0."
   "②"                           => "②."
   "-> ?"                        => none
   ""                            => none

@@ -1,8 +1,5 @@
 # Notes
 
-## Open questions
-- **Which full stops inside a comment end a sentence, so that a page may end there?** We take one that ends a word, unless it's part of an ellipsis or follows e.g, i.e, etc, cf or vs. Any other abbreviation is mistaken for a sentence's end, though no full stop is ever added to it.
-
 ## Rules that must always hold
 1. Every instruction belongs to exactly one innermost region, and regions never partly overlap.
 2. Control enters a region only at its start, and always leaves it for the same place.

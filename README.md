@@ -121,6 +121,8 @@ Commas, full stops, colons, apostrophes and underscores stay. So does a `?` or `
 
 Comments of more than 63 words in all, counted as they're told, come a page at a time, and `comment page 2` tells the second. A page ends with its last whole sentence. If it has none, it ends with ", continued in comment page 2." A word that doesn't fit moves whole to the next page, unless it's too long for any page.
 
+A full stop that ends a word ends a sentence, except in an ellipsis or after e.g, i.e, etc, cf or vs. So a page may end at any other abbreviation, such as "fig."
+
 ## The machine
 
 It has the registers r0 to r15, memory, an input and an output. A listing has an instruction on each line, and the routine starts at the first. A line may begin with a label and a colon, and a semicolon starts a comment. Commas or spaces separate operands. Below, a value is a register or a signed 32-bit decimal number.

@@ -1,26 +1,16 @@
 import random
 import unicode
 import ./listings
+import ./machine
+import ./plainness { check_speakable }
 import ./region { Kind }
 import ./remarks
 import ./routine
 import ./samples { outline_of, random_flow, to_listing }
+import ./session { in_totals, last_answer, type_command }
 import ./tour { Tour }
-import ./machine
 
-const totals: [u8] = embed "../examples/totals.asm"
-
-// Returns the last answer to commands that have semicolons between them.
-fn last_answer(outline: Outline, lines: Str) -> Text {
-  var browser = Browser(outline), said = ""
-  for line in lines.split(';') {
-    said = browser.obey(outline, command.parse(line) else panic("it isn't a command"))
-  }
-
-  said
-}
-
-fn in_totals(lines: Str) -> Text { last_answer(Outline(routine.parse(totals)), lines) }
+pub fn browser_at(place: Part) -> Browser { Browser { here: place } }
 
 test "moves through the tree" {
   expect in_totals("in; in; next") == "Part 2 of 3. Line 3: set r1 to r1 plus r0."
@@ -134,7 +124,7 @@ test "a loop region comes before a tangle's loop that has the same start" {
     == "Part 1 of 2. Line 5, label wait: load r3 from memory at 8."
 }
 
-test "that's so even if the loop region is only that instruction" {
+test "a loop region of one instruction comes before a tangle's loop that starts there" {
   outline = outline_of("beq r1 0 a / s: beq r2 0 s / beq r3 0 b / beq r4 0 s / a: ret / b: ret")
   expect last_answer(outline, "find loop").contains(" Loop at line 2, label s, with 1 instruction.")
   expect last_answer(outline, "find loop; find loop")
@@ -590,35 +580,13 @@ const verbs: List<Text> = [
   "source r2 #", "uses r1", "uses r1 #", "use r1", "use r2 #", "comment",
 ]
 
-fn check_speakable(said: Str) {
-  expect said[0] != ' ' and not said.contains("  ") and said.words().count() <= 70
-  if said.starts_with("Comment: ") { return check_authors_words(said) }
-  expect said.chars.all(is_plain) and said.ends_with(".")
-  for sentence in said.split('.') { expect sentence.words().count() <= 20 }
-}
-
-fn is_plain(c: Char) -> Bool {
-  c is 'a'..='z' | 'A'..='Z' | '0'..='9' | ' ' | ',' | '.' | ':' | '\''
-}
-
-// An author may also write a long sentence, an underscore or another script, and ask or exclaim.
-fn check_authors_words(said: Str) {
-  expect said[said.size - 1] is '.' | '?' | '!'
-  for word in said.words() {
-    before_marks = word.trim_end_chars(ascii_set("?!"))
-    expect not before_marks.is_empty() and before_marks.chars.all(c => {
-      is_plain(c) or c == '_' or (Int(c) > 127 and not c.is_space() and not c.is_unsafe_to_print())
-    })
-  }
-}
-
 test "in any session, answers are short plain lines, and back retraces every move" (seed: u64) {
   outline = outline_of(to_listing(random_flow(seed)))
   var browser = Browser(outline), rng = random.new(seed)
   var visited: List<(Part, Text)> = [(browser.here, browser.obey(outline, :ask(:here)))]
   for _ in 0..200 {
     line = verbs[rng.below(verbs.size)].replace("#", "{rng.below(rng.between(1, 26))}")
-    said = browser.obey(outline, command.parse(line) else panic("it isn't a command"))
+    said = type_command(edit browser, outline, line)
     check_speakable(said)
     if line == "back" and visited.size > 1 {
       _ = visited.pop()
@@ -670,7 +638,7 @@ fn expected_landing(tour: Tour, here: Int, move: Move) -> Int? {
 }
 
 fn check_move(tour: Tour, here: Int, move: Move) {
-  var browser = Browser { here: tour.stops[here].part }
+  var browser = browser_at(tour.stops[here].part)
   said = browser.obey(tour.outline, :go(move))
   there = expected_landing(tour, here, move)
   expect (move, browser.here) == (move, tour.stops[there else here].part)
@@ -771,8 +739,8 @@ fn expected_comments(tour: Tour, here: Int) -> Text {
 
 // Returns all the pages of a list, by typing what each says to type for more.
 fn whole_answer(tour: Tour, here: Int, line: Str) -> Text {
-  var browser = Browser { here: tour.stops[here].part }
-  said = browser.obey(tour.outline, command.parse(line) else panic("it isn't a command"))
+  var browser = browser_at(tour.stops[here].part)
+  said = type_command(edit browser, tour.outline, line)
   check_speakable(said)
   worded = said.replace(", continued in ", " For more, type ")
   (page, some(more)) = worded.cut_text("For more, type ") else return said

@@ -1,6 +1,6 @@
 import ./machine { nowhere }
 import ./model { Nodes, both, only, without }
-import ./samples { each_flow, made_endless, nested_flow, random_flow, to_listing }
+import ./samples { each_flow, made_endless, nested_flow, outline_of, random_flow, to_listing }
 
 fn Outline.members(self, part: Part) -> Nodes {
   if part is :instruction(_) { return only(@start_of(part)) }
@@ -116,7 +116,7 @@ fn check_loops(outline: Outline, flow: [List<Int>], live: Nodes) {
 }
 
 fn check_rules(sample: [List<Int>]) {
-  outline = Outline(routine.parse(to_listing(sample)))
+  outline = outline_of(to_listing(sample))
   flow = outline.routine.flow.to_lists()[..sample.size + 1]
   whole = model.all_below(flow.size)
   live = model.reached(flow, 0)
@@ -169,8 +169,7 @@ test "the regions of long endless loops keep the rules" (seed: u64) {
 }
 
 test "the large samples have many regions, of every kind and deeply nested" {
-  outlines =
-    List.filled_by(10, seed => Outline(routine.parse(to_listing(nested_flow(u64(seed), 300)))))
+  outlines = List.filled_by(10, seed => outline_of(to_listing(nested_flow(u64(seed), 300))))
   for kind in Kind.all { expect outlines.any(outline => outline.count_of(kind) > 0) }
   expect outlines.sum(outline => outline.regions.size) >= 800
   expect outlines.any(outline => outline.depths.has(10))
@@ -182,9 +181,9 @@ fn Outline.sketch(self, part: Part) -> Text {
   "{@regions[number].kind.name}({@tree.parts(part).map(inner => @sketch(inner)).join(" ")})"
 }
 
-// Takes a listing with slashes between its lines, and shows its outline by their numbers.
+// Shows a listing's outline by the numbers of its lines.
 fn sketch_of(listing: Str) -> Text {
-  outline = Outline(routine.parse(listing.replace("/", "\n")))
+  outline = outline_of(listing)
   outline.sketch(outline.tree.root())
 }
 

@@ -70,7 +70,7 @@ test "a tangle holds a loop that starts with it, unless that loop is a region ar
   expect describe(in_tangle, :region(0)).contains(" It holds 1 loop. ")
 }
 
-test "says which part it is" {
+test "a description says which part of its region a place is" {
   outline = outline_of("main: ret / out r1 / ret")
   expect outline.tree.parts(outline.tree.root()).map(part => describe(outline, part)) == [
     "Part 1 of 2. Line 1, label main: return.",

@@ -35,7 +35,7 @@ const codes = [
   Code { text: "add r0, r0, 1", reads: ["r0"], changes: ["r0"] },
 ]
 
-test "so they do in every small routine, whatever its instructions do" {
+test "values go where a slow search says in every small routine, whatever its instructions do" {
   set_time_limit(120s)
   for size in 1..=3 {
     each_flow(size, flow => {
@@ -47,7 +47,7 @@ test "so they do in every small routine, whatever its instructions do" {
   }
 }
 
-test "so they do where one register is busy, even in an endless loop" (seed: u64) {
+test "a busy register's values go where a slow search says, even in an endless loop" (seed: u64) {
   set_time_limit(120s)
   var rng = random.new(seed)
   nested = nested_flow(rng.next(), rng.between(10, 80))

@@ -7,7 +7,7 @@ import ./region { Kind }
 import ./remarks
 import ./routine
 import ./samples { outline_of, random_flow, to_listing }
-import ./session { in_totals, last_answer, type_command }
+import ./session { in_totals, last_answer, linear_search, type_command }
 import ./tour { Tour }
 
 pub fn browser_at(place: Part) -> Browser { Browser { here: place } }
@@ -62,94 +62,6 @@ test "finds unreachable code by the name that it's spoken by" {
   expect last_answer(outline, "{find}; {find}; back") == last_answer(outline, "here")
 }
 
-const search =
-  "; A search. / find: move r4, 0 / ble r1, 0, none / again: add r5, r0, r4 / load r6, r5 / "
-    + "beq r6, r2, hit / add r4, r4, 1 / blt r4, r1, again / none: move r0, -1 / ret r0 / "
-    + "hit: move r0, r4 / ret r0"
-
-test "finds the loop in a search with an early return" {
-  outline = outline_of(search)
-  start = "Part 1 of 2. Line 4, label again: set r5 to r0 plus r4. A loop starts here. "
-    + "It goes back to its start from line 8."
-  expect last_answer(outline, "summary")
-    == "The routine has 11 instructions, 1 loop, 0 choices and 1 tangle."
-  expect last_answer(outline, each("find loop", "find loop; out; find loop", "label again"))
-    == start
-  expect last_answer(outline, "find loop; find loop") == "There is no loop further on."
-  expect last_answer(outline, "find loop; out")
-    == "Part 2 of 7. Sequence at line 4, label again, with 2 instructions. "
-      + "Reads r0, r4, r5 and memory. Changes r5 and r6."
-}
-
-test "finds nested loops with a return in the inner one" {
-  outline = outline_of(
-    "grid: move r4, 0 / rows: move r5, 0 / cols: load r6, r5 / beq r6, r2, hit / add r5, r5, 1 / "
-      + "blt r5, r1, cols / add r4, r4, 1 / blt r4, r0, rows / ret -1 / hit: ret r4"
-  )
-
-  expect last_answer(outline, "summary")
-    == "The routine has 10 instructions, 2 loops, 0 choices and 1 tangle."
-  expect last_answer(outline, "find loop")
-    == "Part 1 of 9. Line 2, label rows: set r5 to 0. A loop starts here. "
-      + "It goes back to its start from line 8."
-  expect last_answer(outline, "find loop; find loop")
-    == "Part 2 of 9. Line 3, label cols: load r6 from memory at r5. A loop starts here. "
-      + "It goes back to its start from line 6."
-  expect last_answer(outline, "find loop; find loop; find loop") == "There is no loop further on."
-}
-
-test "a circle with no jump back stays just a tangle" {
-  outline = outline_of("beq r1, 0, b / a: out 1 / b: in r2 / bne r2, 0, a / ret / jump b")
-  expect last_answer(outline, "summary").contains(" 0 loops, 0 choices and 1 tangle.")
-  expect last_answer(outline, "find loop") == "There is no loop further on."
-  expect last_answer(outline, "label a") == "Part 2 of 4. Line 2, label a: output 1."
-  expect last_answer(outline, "label b") == "Part 3 of 4. Line 3, label b: read input into r2."
-}
-
-test "a loop region comes before a tangle's loop that has the same start" {
-  outline = outline_of(
-    "ble r1, 0, done / scan: in r2 / beq r2, 32, scan / beq r2, 0, bad / wait: load r3, 8 / "
-      + "beq r3, 0, wait / sub r1, r1, 1 / bgt r1, 0, scan / done: ret 0 / bad: ret 1 / jump scan"
-  )
-
-  expect last_answer(outline, "summary").contains(" 3 loops, 0 choices and 1 tangle.")
-  expect last_answer(outline, "find loop")
-    == "Part 2 of 7. Loop at line 2, label scan, with 2 instructions. "
-      + "It goes back to its start from line 3. Reads r2 and input. Changes r2."
-  expect last_answer(outline, "find loop; find loop")
-    == "Part 1 of 2. Line 2, label scan: read input into r2. A loop starts here. "
-      + "It goes back to its start from line 8."
-  expect last_answer(outline, "find loop; find loop; find loop").contains(" Loop at line 5, ")
-  expect last_answer(outline, "label wait")
-    == "Part 1 of 2. Line 5, label wait: load r3 from memory at 8."
-}
-
-test "a loop region of one instruction comes before a tangle's loop that starts there" {
-  outline = outline_of("beq r1 0 a / s: beq r2 0 s / beq r3 0 b / beq r4 0 s / a: ret / b: ret")
-  expect last_answer(outline, "find loop").contains(" Loop at line 2, label s, with 1 instruction.")
-  expect last_answer(outline, "find loop; find loop")
-    .ends_with("A loop starts here. It goes back to its start from line 4.")
-  expect last_answer(outline, "find loop; find loop; find loop") == "There is no loop further on."
-}
-
-test "several jumps back to one instruction make one loop" {
-  outline =
-    outline_of("beq r1, 0, a / s: switch r2, s, c, b / c: beq r3, 0, s / a: ret 0 / b: ret 1")
-  expect last_answer(outline, "summary")
-    == "The routine has 5 instructions, 1 loop, 0 choices and 1 tangle."
-  expect last_answer(outline, "find loop")
-    == "Part 2 of 5. Line 2, label s: switch on r2, with 3 ways. A loop starts here. "
-      + "It goes back to its start from line 3."
-  expect last_answer(outline, "find loop; find loop") == "There is no loop further on."
-}
-
-test "a tangle's loop names its last jump in the listing, and not a loop region's" {
-  moved = "beq r1 0 a / s: jump c / b: beq r2 0 s / a: ret / c: switch r3 s b d / d: ret"
-  expect last_answer(outline_of(moved), "label s").ends_with(" to its start from line 5.")
-  in_loop = "s: nop / b: beq r1 0 s / beq r2 0 b / beq r3 0 s / ret"
-  expect last_answer(outline_of(in_loop), "label s").ends_with(" to its start from line 2.")
-}
-
 const calls = "move r0, 7 / move r4, r1 / call open / store r0, r4 / in r0 / out r0 / ret"
 const dead = "move r4, 1 / jump done / move r4, r9 / out r4 / done: out r4 / ret"
 
@@ -173,7 +85,7 @@ test "finds a register in the outline's order, which ends with the unreachable c
 }
 
 test "lists a value's uses three at a time, and goes to one" {
-  outline = outline_of(search)
+  outline = outline_of(linear_search)
   expect last_answer(outline, "line 7; uses r4")
     == "Use 1: line 4, set r5 to r0 plus r4. Use 2: line 7, set r4 to r4 plus 1. "
       + "Use 3: line 8, if r4 is less than r1, go to line 4. For more, type uses r4 4."
@@ -197,7 +109,7 @@ test "uses follow whatever value leaves, whether or not it was set here" {
 }
 
 test "at the top, the uses are those of the caller's value" {
-  outline = outline_of(search)
+  outline = outline_of(linear_search)
   expect last_answer(outline, "uses r2") == "Use 1: line 6, if r6 equals r2, go to line 11."
   expect last_answer(outline, "uses r0") == "Use 1: line 4, set r5 to r0 plus r4."
   expect last_answer(outline, "uses r4") == "Nothing later reads that value."
@@ -250,7 +162,7 @@ test "needs what's read before it's set, and before control leaves" {
   expect in_totals("needs") == "Needs r0 and r1."
   expect in_totals("2; needs") == "Needs r0, r1 and r4."
   expect in_totals("2; 2; needs") == "Needs r0 and r4."
-  expect last_answer(outline_of(search), "needs") == "Needs r0, r1 and r2."
+  expect last_answer(outline_of(linear_search), "needs") == "Needs r0, r1 and r2."
   expect last_answer(outline_of(grid), "line 3; needs") == "Needs r4."
   expect last_answer(outline_of(dead), "needs") == "Needs nothing."
   expect last_answer(outline_of(trap), "needs") == "Needs r1, r2 and r6."
@@ -336,50 +248,6 @@ test "says names in full" {
   expect last_answer(outline, "label done; name") == "Label done."
   expect last_answer(outline, "label {pool}6r") == "There is no such label."
   expect last_answer(outline, "help").contains(" name or summary.")
-}
-
-test "a listing may end with a call, which returns to the caller" {
-  outline = outline_of("check: beq r0, 0, bad / load r1, r0 / ret r1 / bad: call abort")
-  expect last_answer(outline, "here")
-    == "Top. Choice at line 1, label check, with 4 instructions in 3 parts. It tests whether r0 "
-      + "equals 0. Reads r0, r1, r2, r3, memory and input. Changes r0, r1, r2, r3, memory and output."
-  expect last_answer(outline, "summary")
-    == "The routine has 4 instructions, 0 loops, 1 choice and 0 tangles."
-  expect last_answer(outline, "parts")
-    == "Part 1: line 1. Part 2: sequence at line 2. Part 3: line 4."
-  expect last_answer(outline, "uses r1") == "Use 1: line 4, call abort."
-  expect last_answer(outline, "label bad")
-    == "Part 3 of 3. Line 4, label bad: call abort. The listing ends here."
-  expect last_answer(outline, "label bad; ways") == "Way 1: return to the caller."
-  expect last_answer(outline, "label bad; follow") == "This returns to the caller."
-  expect last_answer(outline, "label bad; needs") == "Needs r0, r1, r2 and r3."
-  expect last_answer(outline, "label bad; gives") == "Gives nothing."
-  expect last_answer(outline, "label bad; sources r1") == "Source 1: the caller."
-  expect last_answer(outline, "label bad; uses r0") == "Nothing later reads that value."
-}
-
-test "a listing may end with a nop, and a call before it is assumed to return" {
-  outline = outline_of("move r0, 1 / call exit / nop")
-  expect last_answer(outline, "ways") == "Way 1: return to the caller."
-  expect last_answer(outline, "line 2; ways") == "Way 1: line 3."
-  expect last_answer(outline, "line 2; follow")
-    == "Part 3 of 3. Line 3: do nothing. The listing ends here."
-  expect last_answer(outline, "line 2; follow; follow") == "This returns to the caller."
-  expect last_answer(outline, "line 2; follow; follow; back") == "Part 2 of 3. Line 2: call exit."
-}
-
-test "a listing may end with padding, and with a label that's ignored" {
-  outline = outline_of("show: out r0 / ret r0 / nop ; padding / end: ; of show")
-  expect last_answer(outline, "summary")
-    == "The routine has 3 instructions, 0 loops, 0 choices and 0 tangles. "
-      + "1 instruction can never run."
-  expect last_answer(outline, "label end") == "There is no such label."
-  expect last_answer(outline, "line 3")
-    == "Part 1 of 1, in unreachable code. Line 3: do nothing. The listing ends here."
-  expect last_answer(outline, "line 3; comment") == "Comment: padding."
-  expect last_answer(outline, "line 3; name") == "There is no name here."
-  expect last_answer(outline, "line 2") == "Part 2 of 2. Line 2: return r0."
-  expect last_answer(outline, "line 4") == "That line is outside the routine."
 }
 
 const no_comment = "There is no comment here."

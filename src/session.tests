@@ -6,6 +6,12 @@ import ./routine
 
 const totals: [u8] = embed "../examples/totals.asm"
 
+// A loop with an early return.
+pub const linear_search =
+  "; A search. / find: move r4, 0 / ble r1, 0, none / again: add r5, r0, r4 / load r6, r5 / "
+    + "beq r6, r2, hit / add r4, r4, 1 / blt r4, r1, again / none: move r0, -1 / ret r0 / "
+    + "hit: move r0, r4 / ret r0"
+
 pub fn type_command(edit browser: Browser, outline: Outline, line: Str) -> Text {
   browser.obey(outline, command.parse(line) else panic("it isn't a command"))
 }

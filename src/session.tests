@@ -1,8 +1,10 @@
 // Types commands at the browser, as a listener does.
-import ./browser { Browser }
+import ./browser { Browser, browser_at }
 import ./command
 import ./outline { Outline }
+import ./plainness { check_speakable }
 import ./routine
+import ./tour { Tour }
 
 const totals: [u8] = embed "../examples/totals.asm"
 
@@ -24,3 +26,13 @@ pub fn last_answer(outline: Outline, lines: Str) -> Text {
 }
 
 pub fn in_totals(lines: Str) -> Text { last_answer(Outline(routine.parse(totals)), lines) }
+
+// Returns all the pages of a list, by typing what each says to type for more.
+pub fn whole_answer(tour: Tour, here: Int, line: Str) -> Text {
+  var browser = browser_at(tour.stops[here].part)
+  said = type_command(edit browser, tour.outline, line)
+  check_speakable(said)
+  worded = said.replace(", continued in ", " For more, type ")
+  (page, some(more)) = worded.cut_text("For more, type ") else return said
+  page + whole_answer(tour, here, more.trim_suffix("."))
+}

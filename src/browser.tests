@@ -1,13 +1,14 @@
 import random
 import unicode
-import ./listings
 import ./machine
 import ./plainness { check_speakable }
 import ./region { Kind }
 import ./remarks
 import ./routine
 import ./samples { outline_of, random_flow, to_listing }
-import ./session { in_totals, last_answer, linear_search, type_command, whole_answer }
+import ./session {
+  comment_pages, in_totals, last_answer, no_comment, told, type_command, whole_answer,
+}
 import ./tour { Tour }
 
 pub fn browser_at(place: Part) -> Browser { Browser { here: place } }
@@ -111,8 +112,6 @@ test "says names in full" {
   expect last_answer(outline, "help").contains(" name or summary.")
 }
 
-const no_comment = "There is no comment here."
-
 test "tells the comment on an instruction's line, and stays there" {
   outline = outline_of(
     "add r0, r0, 4 ; skip the header / load r1, r0   ;Fetch the length.  / out r1 / nop ;  / "
@@ -200,21 +199,6 @@ test "leaves out a comment's decoration" {
   expect last_answer(outline, "line 11; comment") == "Comment: the key one byte."
 }
 
-fn comment_on(written: Str) -> Text {
-  last_answer(Outline(routine.parse("ret ; {written}")), "comment")
-}
-
-test comment_on {
-  "if (c != 45)"                     => "Comment: if left paren c bang equals 45 right paren."
-  "if (c == 45)"                     => "Comment: if left paren c equals equals 45 right paren."
-  "n *= 10"                          => "Comment: n star equals 10."
-  "p = p->next_item"                 => "Comment: p equals p dash greater than next_item."
-  "i++"                              => "Comment: i plus plus."
-  "overflow?"                        => "Comment: overflow?"
-  "really! größe: it's 1.5, or less" => "Comment: really! größe: it's 1.5, or less."
-  "a === b, or ! a<b"                => "Comment: a equals equals equals b, or bang a less than b."
-}
-
 test "tells long comments a page at a time" {
   sentence = "Seven words go in this short sentence."
   header = outline_of("; {sentence} /".repeat(10) + "ret ; last")
@@ -288,7 +272,7 @@ test "a word is cut only if no page could hold it, and keeps its punctuation" {
 
 test "a page that ends with a comma doesn't get another" {
   full = "go ".repeat(62) + "on"
-  expect comment_on("{full}, now") == "Comment: {full}{continued}"
+  expect last_answer(outline_of("ret ; {full}, now"), "comment") == "Comment: {full}{continued}"
 }
 
 test "reads a long list a page at a time" {
@@ -461,18 +445,14 @@ fn expected_names(tour: Tour, here: Int) -> Text {
   }
 }
 
-fn expected_comments(tour: Tour, here: Int) -> Text {
-  heard = tour.listing.comments[tour.start(tour.stops[here])]
-  if heard.is_empty() { no_comment } else { "Comment: {heard.join(" ")}" }
-}
-
 test "in every place, each question gets the answer that a slow search gives" (seed: u64) {
   set_time_limit(120s)
   tour = Tour(seed)
   for here, stop in tour.stops {
     expect whole_answer(tour, here, "where") == expected_surroundings(tour, here)
     expect whole_answer(tour, here, "name") == expected_names(tour, here)
-    expect whole_answer(tour, here, "comment") == expected_comments(tour, here)
+    expect comment_pages(tour.outline, stop.part).join(" ")
+      == tour.listing.comments[tour.start(stop)].join(" ")
     reads = tour.locations(stop, 16, code => code.reads)
     expect whole_answer(tour, here, "reads") == "Reads {reads}."
     changes = tour.locations(stop, 16, code => code.changes)
@@ -507,7 +487,7 @@ test "the pages of long comments are short, and have every sentence once, in ord
   var rng = random.new(seed)
   sentences =
     List.filled_by(rng.between(1, 60), number => "{"and ".repeat(rng.below(19))}{number}.")
-  expect whole_comment(sentences) == sentences.join(" ")
+  expect told(sentences.join("\n")).join(" ") == sentences.join(" ")
 }
 
 // Pages some words as README.md says, if each would fit on a page by itself.
@@ -551,16 +531,9 @@ test "a page has whole words, and ends a sentence only where its author did" (se
     == "No such page. This has {pages.size.with_noun("page")}."
 }
 
-// Returns all the pages of these comments, and checks that each is plain.
-fn whole_comment(written: [Text]) -> Text {
-  var listing = listings.listing_with([], [])
-  listing.text = "; {written.join("\n; ")}\n{listing.text}"
-  whole_answer(Tour.of(listing), 0, "comment").replace("Comment: ", "")
-}
-
 test "a mark is told the same way however far into the comments it is" {
   opening = "a".repeat(each(1..=5))
-  expect whole_comment(["{opening}{" ? a?".repeat(2000)}"])
+  expect told("{opening}{" ? a?".repeat(2000)}").join(" ")
     == "{opening}{" question mark a?".repeat(2000)}"
 }
 
@@ -571,7 +544,7 @@ fn letters_and_digits(text: Str) -> List<Char> {
 test "any comments are plain, and every letter and digit is heard once, in order" (seed: u64) {
   var rng = random.new(seed)
   written = List.filled_by(rng.between(1, 4), _ => remarks.jumble(rng.below(200), edit rng))
-  said = whole_comment(written).replace(no_comment, "")
+  said = told(written.join("\n")).join(" ")
 
   // A jumble has no small ASCII letters, and a symbol's name has nothing else.
   expect letters_and_digits(said).filter(c => c is not 'a'..='z')

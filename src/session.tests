@@ -5,6 +5,7 @@ import ./outline { Outline }
 import ./plainness { check_speakable }
 import ./routine
 import ./tour { Tour }
+import ./tree { Part }
 
 const totals: [u8] = embed "../examples/totals.asm"
 
@@ -32,7 +33,31 @@ pub fn whole_answer(tour: Tour, here: Int, line: Str) -> Text {
   var browser = browser_at(tour.stops[here].part)
   said = type_command(edit browser, tour.outline, line)
   check_speakable(said)
-  worded = said.replace(", continued in ", " For more, type ")
-  (page, some(more)) = worded.cut_text("For more, type ") else return said
+  (page, some(more)) = said.cut_text("For more, type ") else return said
   page + whole_answer(tour, here, more.trim_suffix("."))
+}
+
+pub const no_comment = "There is no comment here."
+
+// Returns the words on each page of a place's comments, and checks that each answer is plain.
+pub fn comment_pages(outline: Outline, place: Part) -> List<Text> {
+  var browser = browser_at(place), pages = List<Text>()
+  var said = type_command(edit browser, outline, "comment")
+  if said == no_comment { return [] }
+  loop {
+    check_speakable(said)
+    page = said.strip_prefix("Comment: ") else panic("it isn't a page of comments")
+    next = "comment page {pages.size + 2}"
+    words =
+      page.strip_suffix(" For more, type {next}.") else page.strip_suffix(", continued in {next}.")
+    pages.push(words else page)
+    if words is none { return pages }
+    said = type_command(edit browser, outline, next)
+  }
+}
+
+// Returns the `comment_pages` of a routine that begins with these lines of comment.
+pub fn told(written: [u8]) -> List<Text> {
+  outline = Outline(routine.parse(concat([";", written.replace("\n", "\n;"), "\nret"])))
+  comment_pages(outline, outline.tree.root())
 }

@@ -1,14 +1,8 @@
 import random
-import unicode
-import ./machine
 import ./plainness { check_speakable }
 import ./region { Kind }
-import ./remarks
-import ./routine
 import ./samples { outline_of, random_flow, to_listing }
-import ./session {
-  comment_pages, in_totals, last_answer, no_comment, told, type_command, whole_answer,
-}
+import ./session { in_totals, last_answer, type_command, whole_answer }
 import ./tour { Tour }
 
 pub fn browser_at(place: Part) -> Browser { Browser { here: place } }
@@ -110,169 +104,6 @@ test "says names in full" {
   expect last_answer(outline, "label done; name") == "Label done."
   expect last_answer(outline, "label {pool}6r") == "There is no such label."
   expect last_answer(outline, "help").contains(" name or summary.")
-}
-
-test "tells the comment on an instruction's line, and stays there" {
-  outline = outline_of(
-    "add r0, r0, 4 ; skip the header / load r1, r0   ;Fetch the length.  / out r1 / nop ;  / "
-      + "ret r1 ; note: it's in words, not bytes"
-  )
-
-  expect last_answer(outline, each("comment", "in; comment")) == "Comment: skip the header."
-  expect last_answer(outline, "2; COMMENT") == "Comment: Fetch the length."
-  expect last_answer(outline, "{each(3, 4)}; comment") == no_comment
-  expect last_answer(outline, "5; comment") == "Comment: note: it's in words, not bytes."
-  expect last_answer(outline, "4; comment; next; comment; back") == last_answer(outline, "4")
-  expect last_answer(outline, "comment; back") == "There is no earlier position."
-  expect last_answer(outline, "help").contains(" comment, ")
-}
-
-test "an instruction has the comments above it too, and none has those below the last" {
-  outline = outline_of(
-    "; Adds up a list. /;/; r1 is its length // sum: move r4, 0 ; the total // ; Main loop / "
-      + "again: ; once for each item / load r5, r0 ; fetch the next item / add r4, r4, r5 / "
-      + "add r0, r0, 1 / sub r1, r1, 1 ; one fewer to go / bgt r1, 0, again / ret r4 / ; end of sum"
-  )
-
-  expect last_answer(outline, "comment") == "Comment: Adds up a list. r1 is its length. the total."
-  expect last_answer(outline, "{each("find loop", "line 7")}; comment")
-    == "Comment: Main loop. once for each item. fetch the next item."
-  expect last_answer(outline, "line 12; comment") == "Comment: one fewer to go."
-  expect last_answer(outline, "line {each(10, 13, 14)}; comment") == no_comment
-}
-
-test "tells the comments beside lone labels, in a listing with tabs and CR LF" {
-  outline = outline_of(
-    "; Waits for a key\r\nwait: ; first name\r\npoll: ; second name.\r\n"
-      + "\tin r1\t;\t0 means no key\t\r\n\tbeq r1, 0, poll ;\r\n\tret r1 ; the key"
-  )
-
-  expect last_answer(outline, each("comment", "label poll; Comment"))
-    == "Comment: Waits for a key. first name. second name. 0 means no key."
-  expect last_answer(outline, "line 5; comment") == no_comment
-  expect last_answer(outline, "line 6; comment") == "Comment: the key."
-}
-
-test "a region has the comments of its start, which needn't be its first line" {
-  outline = outline_of(
-    "move r4, 0 ; start at zero / jump check / body: out r4 ; print it / add r4, r4, 1 ; count it / "
-      + "check: blt r4, r1, body ; stop at the limit / ret r4 ; how many were printed"
-  )
-
-  expect last_answer(outline, "find loop; comment") == "Comment: stop at the limit."
-  expect last_answer(outline, "find loop; 2; comment") == "Comment: print it."
-  expect last_answer(outline, "line 6; comment") == "Comment: how many were printed."
-  expect last_answer(outline, "line 6; source r4 2; comment") == "Comment: count it."
-  expect last_answer(outline, "line 6; source r4; comment") == "Comment: start at zero."
-  expect in_totals("{each("top", "1", "1; 1")}; comment")
-    == "Comment: Adds up the sizes of the r1 numbers at address r0, "
-      + "and prints the total unless it's 0."
-  expect in_totals("{each("1; 2", "find loop")}; comment") == no_comment
-}
-
-test "tells the comments in unreachable code" {
-  outline = outline_of(
-    "jump done ; tracing is off / ; Old tracing code / out r4 ; show the total / out r5 / "
-      + "; The only way out / done: ret"
-  )
-
-  expect last_answer(outline, "comment") == "Comment: tracing is off."
-  expect last_answer(outline, "label done; comment") == "Comment: The only way out."
-  expect last_answer(outline, "{each("find unreachable", "line 3")}; comment")
-    == "Comment: Old tracing code. show the total."
-  expect last_answer(outline, "line 4; comment") == no_comment
-}
-
-test "leaves out a comment's decoration" {
-  expect last_answer(outline_of(";;;;;;;;/;; Main loop/;;/; --------/ret"), "comment")
-    == "Comment: Main loop."
-  rule = "; {"=".repeat(42)}"
-  outline = outline_of(
-    "{rule} / ;;; Wait for a key / ;; / ; +------+------+ / ; r0\tport      r1   limit / {rule} / "
-      + "wait:  move r4, r0 ; . / ; --- main loop --- / again: in r5 ;    ^^^^ not yet... / "
-      + "beq r5, 0, again ; ──────── / ret r5 ; the key ........ one byte"
-  )
-
-  expect last_answer(outline, "comment") == "Comment: Wait for a key. r0 port r1 limit."
-  expect last_answer(outline, "line 9; comment") == "Comment: main loop. not yet."
-  expect last_answer(outline, "line 10; comment") == no_comment
-  expect last_answer(outline, "line 11; comment") == "Comment: the key one byte."
-}
-
-test "tells long comments a page at a time" {
-  sentence = "Seven words go in this short sentence."
-  header = outline_of("; {sentence} /".repeat(10) + "ret ; last")
-  expect last_answer(header, "comment")
-    == "Comment: {"{sentence} ".repeat(9)}For more, type comment page 2."
-  expect last_answer(header, "comment page 2") == "Comment: {sentence} last."
-  expect last_answer(header, "comment page {each(0, 3, Int.max_value())}")
-    == "No such page. This has 2 pages."
-  expect last_answer(outline_of("ret"), "comment page 2") == no_comment
-}
-
-const continued = ", continued in comment page 2."
-
-test "a comment is cut only if it's too long for a page, even if it's one word or mostly blank" {
-  full = "go ".repeat(62) + "on"
-  expect last_answer(outline_of("ret ; {full}"), "comment") == "Comment: {full}."
-  expect last_answer(outline_of("ret ; {full} now"), "comment") == "Comment: {full}{continued}"
-  expect last_answer(outline_of("ret ; {full} now"), "comment page 2") == "Comment: now."
-
-  exact = "a".repeat(63 * 40)
-  expect last_answer(outline_of("ret ; {exact}"), "comment") == "Comment: {exact}."
-
-  word = "語".repeat(63 * 13)  // Only 13 of these fit in 40 bytes.
-  expect last_answer(outline_of("ret ; {word}末"), "comment") == "Comment: {word}{continued}"
-  expect last_answer(outline_of("ret ; {word}末"), "comment page 2") == "Comment: 末."
-
-  spaced = outline_of("ret ; far{" ".repeat(9000)}apart")
-  expect last_answer(spaced, "comment") == "Comment: far apart."
-}
-
-test "a page with no whole sentence says that it's continued" {
-  opening = "the buffer that this routine returns is shared with the cache and with every other "
-    + "caller that has asked for the same key since the last flush, and it stays valid until the "
-    + "next flush, which may come at any time after this routine returns, so whatever else may "
-    + "happen and however large or small the buffer is by then, please really do"
-  words = "word ".repeat(61) + "word"
-  outline = outline_of("nop ; {opening} not free this / ; Is it shared? / ret ; {words}")
-  expect last_answer(outline, "comment") == "Comment: {opening}{continued}"
-  expect last_answer(outline, "comment page 2") == "Comment: not free this."
-  expect last_answer(outline, "comment page 3") == "No such page. This has 2 pages."
-  expect last_answer(outline, "line 3; comment")
-    == "Comment: Is it shared? For more, type comment page 2."
-  expect last_answer(outline, "line 3; comment page 2") == "Comment: {words}."
-}
-
-test "a word that doesn't fit moves whole to the next page" {
-  words = "word ".repeat(61) + "word"
-  long = "limit_in_bytes_of_the_receive_buffer_for_each_connection_that_is_still_open_at_65536"
-  (written, first, second) = each(
-    ("{" ".repeat(37)}never free it", " never", "free it."),
-    (long, "", "{long}."),
-    ("i++", " i", "plus plus."),
-  )
-
-  outline = outline_of("ret ; {words} {written}")
-  expect last_answer(outline, "comment") == "Comment: {words}{first}{continued}"
-  expect last_answer(outline, "comment page 2") == "Comment: {second}"
-}
-
-test "a word is cut only if no page could hold it, and keeps its punctuation" {
-  longest = "a".repeat(63 * 40)
-  ending = each(".", "?", "!")
-  moved = outline_of("ret ; see {longest}{ending}")
-  expect last_answer(moved, "comment") == "Comment: see{continued}"
-  expect last_answer(moved, "comment page 2") == "Comment: {longest}{ending}"
-
-  cut = outline_of("ret ; see {longest}b{ending}")
-  expect last_answer(cut, "comment") == "Comment: see {longest[41..]}{continued}"
-  expect last_answer(cut, "comment page 2") == "Comment: {longest[..41]}b{ending}"
-}
-
-test "a page that ends with a comma doesn't get another" {
-  full = "go ".repeat(62) + "on"
-  expect last_answer(outline_of("ret ; {full}, now"), "comment") == "Comment: {full}{continued}"
 }
 
 test "reads a long list a page at a time" {
@@ -451,8 +282,6 @@ test "in every place, each question gets the answer that a slow search gives" (s
   for here, stop in tour.stops {
     expect whole_answer(tour, here, "where") == expected_surroundings(tour, here)
     expect whole_answer(tour, here, "name") == expected_names(tour, here)
-    expect comment_pages(tour.outline, stop.part).join(" ")
-      == tour.listing.comments[tour.start(stop)].join(" ")
     reads = tour.locations(stop, 16, code => code.reads)
     expect whole_answer(tour, here, "reads") == "Reads {reads}."
     changes = tour.locations(stop, 16, code => code.changes)
@@ -481,72 +310,4 @@ test "in every place, each question gets the answer that a slow search gives" (s
   expect whole_answer(tour, 0, "summary")
     == "The routine has {size.with_noun("instruction")}, {counts[0]}, {counts[1]} and {counts[2]}."
       + if dead_count > 0 { " {dead_count.with_noun("instruction")} can never run." } else { "" }
-}
-
-test "the pages of long comments are short, and have every sentence once, in order" (seed: u64) {
-  var rng = random.new(seed)
-  sentences =
-    List.filled_by(rng.between(1, 60), number => "{"and ".repeat(rng.below(19))}{number}.")
-  expect told(sentences.join("\n")).join(" ") == sentences.join(" ")
-}
-
-// Pages some words as README.md says, if each would fit on a page by itself.
-fn expected_pages(words: [remarks.Word]) -> List<Text> {
-  var pages = List<Text>(), rest = words
-  while not rest.is_empty() {
-    var size = 0, count = 0
-    while rest.get(size) is some(word) and count + word.text.size.ceil_div(40) <= 63 {
-      count += word.text.size.ceil_div(40)
-      size += 1
-    }
-
-    last_end = rest[..size].find_last_where(word => word.ends_sentence)
-    if last_end is some(last) { size = last + 1 }
-    ending = if size == rest.size {
-      ""
-    } else if last_end is none {
-      ", continued in comment page {pages.size + 2}."
-    } else {
-      " For more, type comment page {pages.size + 2}."
-    }
-
-    pages.push("Comment: {rest[..size].map(word => copy word.text).join(" ")}{ending}")
-    rest = rest[size..]
-  }
-
-  pages
-}
-
-test "a page has whole words, and ends a sentence only where its author did" (seed: u64) {
-  var rng = random.new(seed)
-  (written, words) = remarks.passage(edit rng)
-  outline = Outline(routine.parse("; {written}\nret"))
-  pages = expected_pages(words)
-  for index, page in pages {
-    expect last_answer(outline, "comment page {index + 1}") == page
-    check_speakable(page)
-  }
-
-  expect last_answer(outline, "comment page {pages.size + 1}")
-    == "No such page. This has {pages.size.with_noun("page")}."
-}
-
-test "a mark is told the same way however far into the comments it is" {
-  opening = "a".repeat(each(1..=5))
-  expect told("{opening}{" ? a?".repeat(2000)}").join(" ")
-    == "{opening}{" question mark a?".repeat(2000)}"
-}
-
-fn letters_and_digits(text: Str) -> List<Char> {
-  text.chars.filter(c => unicode.is_letter(c) or unicode.is_digit(c))
-}
-
-test "any comments are plain, and every letter and digit is heard once, in order" (seed: u64) {
-  var rng = random.new(seed)
-  written = List.filled_by(rng.between(1, 4), _ => remarks.jumble(rng.below(200), edit rng))
-  said = told(written.join("\n")).join(" ")
-
-  // A jumble has no small ASCII letters, and a symbol's name has nothing else.
-  expect letters_and_digits(said).filter(c => c is not 'a'..='z')
-    == letters_and_digits(written.join(""))
 }

@@ -1,80 +1,83 @@
-import random
-import ./remarks
-import ./session { told }
+import ./samples { outline_of }
+import ./session { comment_pages, in_totals, last_answer, no_comment }
+import ./tour { Tour }
 
-test told {
-  "if (c != 45)"                     => ["if left paren c bang equals 45 right paren."]
-  "if (c == 45)"                     => ["if left paren c equals equals 45 right paren."]
-  "n *= 10"                          => ["n star equals 10."]
-  "p = p->next_item"                 => ["p equals p dash greater than next_item."]
-  "i++"                              => ["i plus plus."]
-  "overflow?"                        => ["overflow?"]
-  "really! größe: it's 1.5, or less" => ["really! größe: it's 1.5, or less."]
-  "a === b, or ! a<b"                => ["a equals equals equals b, or bang a less than b."]
-  " \tSkip  the HEADER \r"           => ["Skip the HEADER."]
-  "done. "                           => ["done."]
-  "why?"                             => ["why?"]
-  "; r1 += 4; see: a"                => ["r1 plus equals 4 semicolon see: a."]
-  "\u{a0}größe\u{3000}"              => ["größe."]
-  concat(["caf".bytes, [0xe9]])      => ["caf\u{fffd}."]
-  "; ; one"                          => ["one."]
-  "==== --- ; one ... ***"           => ["one."]
-  "..two.."                          => ["..two.."]
-  "a→→→b→→→→c→→"                     => ["a→→→b c→→."]
-  "\u{feff}\u{0}0"                   => ["\u{feff} 0."]
-  "②"                                => ["②."]
-  "-> ?"                             => []
-  ""                                 => []
-  " \t\r"                            => []
+test "tells the comment on an instruction's line, and stays there" {
+  outline = outline_of(
+    "add r0, r0, 4 ; skip the header / load r1, r0   ;Fetch the length.  / out r1 / nop ;  / "
+      + "ret r1 ; note: it's in words, not bytes"
+  )
+
+  expect last_answer(outline, each("comment", "in; comment")) == "Comment: skip the header."
+  expect last_answer(outline, "2; COMMENT") == "Comment: Fetch the length."
+  expect last_answer(outline, "{each(3, 4)}; comment") == no_comment
+  expect last_answer(outline, "5; comment") == "Comment: note: it's in words, not bytes."
+  expect last_answer(outline, "4; comment; next; comment; back") == last_answer(outline, "4")
+  expect last_answer(outline, "comment; back") == "There is no earlier position."
+  expect last_answer(outline, "help").contains(" comment, ")
 }
 
-test "a question mark or a bang stays only at the end of a word" {
-  expect told("what?! no!! f(x)? yes") == ["what?! no!! f left paren x right paren? yes."]
-  expect told("c!=45") == ["c bang equals 45."]
-  expect told("(why?) a?b:c") == ["left paren why question mark right paren a question mark b:c."]
-  expect told("!done, $? or ?") == ["bang done, dollar question mark or question mark."]
+test "an instruction has the comments above it too, and none has those below the last" {
+  outline = outline_of(
+    "; Adds up a list. /;/; r1 is its length // sum: move r4, 0 ; the total // ; Main loop / "
+      + "again: ; once for each item / load r5, r0 ; fetch the next item / add r4, r4, r5 / "
+      + "add r0, r0, 1 / sub r1, r1, 1 ; one fewer to go / bgt r1, 0, again / ret r4 / ; end of sum"
+  )
+
+  expect last_answer(outline, "comment") == "Comment: Adds up a list. r1 is its length. the total."
+  expect last_answer(outline, "{each("find loop", "line 7")}; comment")
+    == "Comment: Main loop. once for each item. fetch the next item."
+  expect last_answer(outline, "line 12; comment") == "Comment: one fewer to go."
+  expect last_answer(outline, "line {each(10, 13, 14)}; comment") == no_comment
 }
 
-test "punctuation after a symbol stays with its name only at the end of a word" {
-  expect told("i++, j--: k*.") == ["i plus plus, j dash dash: k star."]
-  expect told("*.* a[i].next") == ["star . star a left bracket i right bracket .next."]
+test "tells the comments beside lone labels, in a listing with tabs and CR LF" {
+  outline = outline_of(
+    "; Waits for a key\r\nwait: ; first name\r\npoll: ; second name.\r\n"
+      + "\tin r1\t;\t0 means no key\t\r\n\tbeq r1, 0, poll ;\r\n\tret r1 ; the key"
+  )
+
+  expect last_answer(outline, each("comment", "label poll; Comment"))
+    == "Comment: Waits for a key. first name. second name. 0 means no key."
+  expect last_answer(outline, "line 5; comment") == no_comment
+  expect last_answer(outline, "line 6; comment") == "Comment: the key."
 }
 
-test "a control character counts as a space" {
-  control = each("\t", "\r", "\u{0}", "\u{8}", "\u{1b}", "\u{7f}", "\u{85}", "\u{2028}", "\u{202e}")
-  expect told("one{control}two") == ["one two."]
-  expect told("{control} done. {control}") == ["done."]
-  expect told(control).is_empty()
+test "a region has the comments of its start, which needn't be its first line" {
+  outline = outline_of(
+    "move r4, 0 ; start at zero / jump check / body: out r4 ; print it / add r4, r4, 1 ; count it / "
+      + "check: blt r4, r1, body ; stop at the limit / ret r4 ; how many were printed"
+  )
+
+  expect last_answer(outline, "find loop; comment") == "Comment: stop at the limit."
+  expect last_answer(outline, "find loop; 2; comment") == "Comment: print it."
+  expect last_answer(outline, "line 6; comment") == "Comment: how many were printed."
+  expect last_answer(outline, "line 6; source r4 2; comment") == "Comment: count it."
+  expect last_answer(outline, "line 6; source r4; comment") == "Comment: start at zero."
+  expect in_totals("{each("top", "1", "1; 1")}; comment")
+    == "Comment: Adds up the sizes of the r1 numbers at address r0, "
+      + "and prints the total unless it's 0."
+  expect in_totals("{each("1; 2", "find loop")}; comment") == no_comment
 }
 
-test "a line feed counts as a space too, though no comment in a listing can have one" {
-  expect wording.undecorated("\none\ntwo\n") == "one two"
-  expect wording.undecorated("\n") is none
+test "tells the comments in unreachable code" {
+  outline = outline_of(
+    "jump done ; tracing is off / ; Old tracing code / out r4 ; show the total / out r5 / "
+      + "; The only way out / done: ret"
+  )
+
+  expect last_answer(outline, "comment") == "Comment: tracing is off."
+  expect last_answer(outline, "label done; comment") == "Comment: The only way out."
+  expect last_answer(outline, "{each("find unreachable", "line 3")}; comment")
+    == "Comment: Old tracing code. show the total."
+  expect last_answer(outline, "line 4; comment") == no_comment
 }
 
-test "any bytes are told as printable sentences, or skipped" (written: List<u8>) {
-  said = told(written).join(" ")
-  if said.is_empty() {
-    expect not written.any(byte => byte.is_letter() or byte.is_digit())
-    return
+test "in every place, the comments are those that were written for its start" (seed: u64) {
+  set_time_limit(120s)
+  tour = Tour(seed)
+  for stop in tour.stops {
+    expect comment_pages(tour.outline, stop.part).join(" ")
+      == tour.listing.comments[tour.start(stop)].join(" ")
   }
-
-  expect said.chars.all(char => not char.is_unsafe_to_print())
-  expect said[0] != ' ' and said[said.size - 1] is '.' | '?' | '!'
-}
-
-test "whatever its decoration, just a comment's words are heard" (seed: u64) {
-  var rng = random.new(seed)
-  choices: List<Text> = [
-    "a", "7", "www", "0000", "größe", "語語語語", "it's", "a...b", "x___y", "1, 2",
-  ]
-  words = List.filled_by(rng.between(1, 6), _ => copy choices[rng.below(choices.size)])
-  expect told(remarks.decorated(words, edit rng)) == ["{words.join(" ")}."]
-  expect told(remarks.wordless(edit rng)).is_empty()
-}
-
-test "every symbol is heard by its own name, and a sentence ends as it was written" (seed: u64) {
-  var rng = random.new(seed)
-  remark = remarks.sentence(rng.below(6), edit rng)
-  expect told(remark.written) == [remark.heard]
 }

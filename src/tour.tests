@@ -2,12 +2,14 @@
 // regions, their kinds and the order of their parts from the program, and outline.tests checks
 // those.
 import random
+import ./command { Move }
 import ./listings { Code, Listing, random_listing }
 import ./model { Nodes, both, without }
 import ./outline { Outline }
 import ./region { Kind }
 import ./routine
 import ./samples { nested_flow, random_flow }
+import ./speech
 import ./tree { Part }
 
 // A region, or an instruction if it has no kind. `parent` and `parts` are indexes of other stops.
@@ -94,6 +96,44 @@ pub fn Tour.ways(self, stop: Stop) -> List<Int> {
   if stop.kind is none { return @listing.flow[@start(stop)] }
   targets = model.targets_of(@listing.flow, both(stop.nodes, @live))
   without(targets, stop.nodes).iter().map(node => Int(node))
+}
+
+// Returns the index of the stop where README.md says that a move lands, or none if it's refused.
+pub fn Tour.landing(self, here: Int, move: Move) -> Int? {
+  stop = @stops[here]
+  match move {
+    :top => 0
+    :inward => stop.parts.first()
+    :part(number) => stop.parts.get(number - 1)
+    :outward => stop.parent
+    :next => @stops[try stop.parent].parts.first_where(other => other > here)
+    :previous => @stops[try stop.parent].parts.last_where(other => other < here)
+    :line(line) => {
+      if line < 1 { return none }
+      @instruction_stop(try @listing.lines.find_where(other => other >= line))
+    }
+    :label(name) => {
+      @instruction_stop(try @listing.labels.find_where(names => names.has(name)))
+    }
+    :find(kind) => here + 1 + (try @stops[here + 1..].find_where(other => other.counts_as(kind)))
+    :find_access(location) => here
+      + 1
+      + (try @stops[here + 1..].find_where(other => {
+        if other.kind is not none { return false }
+        code = @listing.code[other.nodes.list()[0]]
+        (code.reads + code.changes).has(speech.locations(location))
+      }))
+    :trace(_, _, _) => panic("tracing.tests covers this move")
+    :follow(way) => {
+      target = try @ways(stop).get(way - 1)
+
+      // Of the stops that have one start, the largest comes first.
+      @stops.find_where(other => {
+        is_around_here = other.kind is not none and other.nodes.has_all(stop.nodes)
+        other.nodes.has(target) and not is_around_here and @start(other) == target
+      })
+    }
+  }
 }
 
 // Lists what a stop's instructions read or change, but counts more than `max_named` registers.

@@ -17,6 +17,27 @@ test "moves through the tree" {
   expect in_totals("2; 2; top") == in_totals("here")
 }
 
+test "a command's first letter does as well as its name" {
+  outline = outline_of(
+    "sum: move r4, 0 / again: load r5, r0 / blt r5, 0, skip / add r4, r4, r5 / "
+      + "skip: add r0, r0, 1 / blt r0, r1, again / ret r4"
+  )
+
+  test_line = "Part 1 of 2. Line 3: if r5 is less than 0, go to line 5."
+  expect last_answer(outline, "n") == "This is the top. Type in to enter it."
+  expect last_answer(outline, "line 4; w")
+    == "4 levels down. This is in the choice at line 3. That is in the sequence at line 2. "
+      + "That is in the loop at line 2."
+  expect last_answer(outline, "line 4; i") == "An instruction has no parts."
+  expect last_answer(outline, each("line 4; p", "line 4; p; o; b", "line 3; h")) == test_line
+  expect last_answer(outline, "line 4; o; r") == "Reads r4 and r5."
+  expect last_answer(outline, "line 4; o; c") == "Changes r4."
+  expect last_answer(outline, "line 2; f") == last_answer(outline, "line 4; o")
+  expect last_answer(outline, "line 3; f 2") == "Part 2 of 2. Line 4: set r4 to r4 plus r5."
+  expect last_answer(outline, "s") == last_answer(outline, "summary")
+  expect last_answer(outline, "q") == "Goodbye."
+}
+
 test "says why it can't move" {
   expect in_totals("out") == "This is the top."
   expect in_totals("next") == "This is the top. Type in to enter it."
@@ -46,6 +67,12 @@ test "finds the next region of a kind" {
   expect in_totals("find choice") == in_totals("2; 2; 2")
   expect in_totals("find choice; find choice") == in_totals("3")
   expect in_totals("2; in; find loop") == "There is no loop further on."
+}
+
+test "find only moves on, so it never stops at the top" {
+  expect last_answer(outline_of("a: in r1 / jump a"), "find loop") == "There is no loop further on."
+  expect last_answer(outline_of(each("ret", "ret / ret")), "find routine")
+    == "There is no routine further on."
 }
 
 test "finds unreachable code by the name that it's spoken by" {

@@ -32,6 +32,13 @@ test "a listing may end with a nop, and a call before it is assumed to return" {
   expect last_answer(outline, "line 2; follow; follow; back") == "Part 2 of 3. Line 2: call exit."
 }
 
+test "a last call doesn't go to a label of the same name after it" {
+  outline = outline_of("call end / end:")
+  expect last_answer(outline, "in") == "Part 1 of 1. Line 1: call end. The listing ends here."
+  expect last_answer(outline, "in; name") == "Calls end."
+  expect last_answer(outline, "label end") == "There is no such label."
+}
+
 test "a listing may end with padding, and with a label that's ignored" {
   outline = outline_of("show: out r0 / ret r0 / nop ; padding / end: ; of show")
   expect last_answer(outline, "summary")

@@ -82,6 +82,21 @@ test "a page that ends with a comma doesn't get another" {
   expect last_answer(outline_of("ret ; {full}, now"), "comment") == "Comment: {full}{continued}"
 }
 
+test "a page may end at a full stop, unless it's in an ellipsis or a known abbreviation" {
+  words = "word ".repeat(60) + "word"
+  stopped = each("Stop here.", "see fig.")
+  expect last_answer(outline_of("ret ; {stopped} {words} word"), "comment")
+    == "Comment: {stopped} For more, type comment page 2."
+  going_on = "{each("e.g", "i.e", "etc", "cf", "vs")}. wait..."
+  expect last_answer(outline_of("ret ; {going_on} {words} word"), "comment")
+    == "Comment: {going_on} {words}{continued}"
+}
+
+test "a page may part the two words of a symbol's name" {
+  words = "word ".repeat(62)
+  expect told("{words}(x") == ["{words}left", "paren x."]
+}
+
 test "the pages of long comments are short, and have every sentence once, in order" (seed: u64) {
   var rng = random.new(seed)
   sentences =

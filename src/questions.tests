@@ -52,6 +52,23 @@ test "reads a long list a page at a time" {
     == "No such way. This has 7 ways."
 }
 
+test "reads a region's parts five at a time" {
+  outline =
+    outline_of("switch r1 a b c d e a f / a: ret / b: ret / c: ret / d: ret / e: ret / f: ret")
+  expect last_answer(outline, "parts")
+    == "Part 1: line 1. Part 2: line 2. Part 3: line 3. Part 4: line 4. Part 5: line 5. "
+      + "For more, type parts 6."
+  expect last_answer(outline, "parts 6") == "Part 6: line 6. Part 7: line 7."
+  expect last_answer(outline, "parts {each(0, 8)}") == "No such part. This has 7 parts."
+}
+
+test "an endless loop has no ways to list" {
+  expect last_answer(outline_of("a: in r1 / jump a"), each("ways", "ways 2"))
+    == "Control goes nowhere from here."
+}
+
+test "a question mark asks for help" { expect in_totals("?") == in_totals("help") }
+
 fn expected_title(tour: Tour, index: Int) -> Text {
   stop = tour.stops[index]
   line = "line {tour.listing.lines[tour.start(stop)].with_commas()}"

@@ -113,6 +113,14 @@ test "a label after the last instruction is refused if any instruction goes to i
   expect mistake_in("{listing}before:\nend:\nafter:") == "4 trailing_label"
 }
 
+test "the first bad or repeated label is reported before any other mistake, wherever it is" {
+  expect mistake_in("end: fly\nret\nend:\n") == "3 repeated_label"
+  expect mistake_in("fly\nret\na:\na:\n9a:") == "4 repeated_label"
+  expect mistake_in("a: fly\na:\n9a: ret") == "2 repeated_label"
+  expect mistake_in("a:\n; no instructions\na:") == "3 repeated_label"
+  expect mistake_in("\u{feff}a:\n9a:") == "2 bad_name"
+}
+
 test "a damaged listing is refused, or has a sound flow graph" (position: u16, new_byte: u8?) {
   var listing = copy sample.bytes
   index = Int(position) % listing.size

@@ -57,6 +57,11 @@ test "punctuation after a symbol stays with its name only at the end of a word" 
   expect told("*.* a[i].next") == ["star . star a left bracket i right bracket .next."]
 }
 
+test "a semicolon is dropped only at the start of a comment" {
+  expect told(";n % 2 | ~m & k / 4;")
+    == ["n percent 2 vertical bar tilde m ampersand k slash 4 semicolon."]
+}
+
 test "a control character counts as a space" {
   control = each("\t", "\r", "\u{0}", "\u{8}", "\u{1b}", "\u{7f}", "\u{85}", "\u{2028}", "\u{202e}")
   expect told("one{control}two") == ["one two."]

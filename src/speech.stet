@@ -1,5 +1,4 @@
 // Puts the outline into short sentences, with no symbols that a screen reader might skip.
-import ./comments
 import ./machine { Instruction, Locations, Register, Value }
 import ./outline { Outline }
 import ./region { Kind, Region }
@@ -204,8 +203,9 @@ pub fn full_names(outline: Outline, part: Part) -> Text {
 
 // Tells a page of the comments of the instruction where a part starts.
 pub fn comment(outline: Outline, part: Part, wanted: Int) -> Text {
-  kept = outline.routine.comments.at(outline.start_of(part)) else return "There is no comment here."
-  found = comments.page(kept, wanted) catch e { return no_such("page", e.page_count) }
+  pages =
+    outline.routine.comments.at(outline.start_of(part)) else return "There is no comment here."
+  found = pages.page(wanted) catch e { return no_such("page", e.page_count) }
   next = "comment page {(wanted + 1).with_commas()}"
   match found.sequel {
     :nothing => "Comment: {found.words}"

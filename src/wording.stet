@@ -82,7 +82,7 @@ fn is_letter_or_digit(char: Char) -> Bool {
 }
 
 // A screen reader may skip symbols, so these are told by name.
-table name_of(char: u8) -> Str? {
+pub table name_of(char: u8) -> Str? {
   '!'  => "bang"
   '"'  => "quote"
   '#'  => "hash"
@@ -113,70 +113,36 @@ table name_of(char: u8) -> Str? {
   else => none
 }
 
-const named_symbols = ascii_set_where(char => name_of(char) is not none)
+pub const named_symbols = ascii_set_where(char => name_of(char) is not none)
 
-// Adds an undecorated comment to those in `kept`, with a line feed after each sentence. A full stop
-// alone wouldn't show where one ends, since `a.*b` is told as "a. star b".
-pub fn add_sentences(edit kept: Text, comment: Str) {
-  var rest = comment
-  loop {
-    (word, more) = rest.cut(' ')
-    body = without_punctuation(word)
-    punctuation = word[body.size..]
-    add_apart(edit kept, body)
-    kept.add(punctuation)
-    rest = more else {
-      if punctuation.bytes.last() is not some('.' | '?' | '!') { kept.push('.') }
-      kept.push('\n')
-      return
-    }
+const marks = ascii_set("?!")
+const pauses = ascii_set(",.:")
 
-    kept.push(if ends_sentence(body, punctuation) { '\n' } else { ' ' })
-  }
-}
+pub fn is_punctuation(char: u8) -> Bool { marks.has(char) or pauses.has(char) }
 
-// Adds a word, and makes each of its named symbols a word by itself.
-fn add_apart(edit kept: Text, word: Str) {
-  var rest = word
-  loop {
-    size = if rest.find_in(named_symbols) is some(at) { max(at, 1) } else { rest.size }
-    kept.add(rest[..size])
-    rest = rest[size..]
-    if rest.is_empty() { return }
-    kept.push(' ')
-  }
-}
+// The symbols in a word's body are told by name, while the punctuation that ends it stays.
+pub data Word { body: Str, punctuation: Str }
 
-// Adds the next piece of what `add_sentences` wrote, with names in place of symbols.
-pub fn add_named(edit told: Text, piece: Str) {
-  var rest = piece
-  while rest.find_in(named_symbols) is some(at) {
-    told.add(rest[..at])
-
-    // One that doesn't begin a word is a mark that ends it.
-    begins_word = told.bytes.last() is none | some(' ' | '\n')
-    told.add(if begins_word and name_of(rest[at]) is some(name) { name } else { rest[at..at + 1] })
-    rest = rest[at + 1..]
-  }
-
-  told.add(rest)
+// With no letter or digit before it, as in `$?`, a mark is a symbol like any other.
+pub fn Word.new(written: Str) -> Word {
+  unmarked = written.trim_end_chars(marks)
+  before_marks = if unmarked.chars.any(is_letter_or_digit) { unmarked } else { written }
+  body = before_marks.trim_end_chars(pauses)
+  Word { body, punctuation: written[body.size..] }
 }
 
 const abbreviations: List<Text> = ["e.g", "i.e", "etc", "cf", "vs"]
 
 // Whether a word ends a sentence, when more of its comment follows.
-fn ends_sentence(body: Str, punctuation: Str) -> Bool {
-  if punctuation != "." { return punctuation.bytes.last() is some('?' | '!') }
-  (_, last) = unicode.split_suffix_where(body, char => char == '.' or is_letter_or_digit(char))
-  not body.is_empty() and not abbreviations.any(short => last.equals_no_case_ascii(short))
+pub fn Word.ends_sentence(self) -> Bool {
+  if @punctuation != "." { return @ends_with_mark() }
+  (_, last) = unicode.split_suffix_where(@body, char => char == '.' or is_letter_or_digit(char))
+  not @body.is_empty() and not abbreviations.any(short => last.equals_no_case_ascii(short))
 }
 
-const marks = ascii_set("?!")
-const pauses = ascii_set(",.:")
-
-// Leaves off the punctuation that ends a word. With no letter or digit before it, as in `$?`, a
-// mark is a symbol like any other.
-fn without_punctuation(word: Str) -> Str {
-  unmarked = word.trim_end_chars(marks)
-  (if unmarked.chars.any(is_letter_or_digit) { unmarked } else { word }).trim_end_chars(pauses)
+// Whether a word gets a full stop, when it's the last of its comment.
+pub fn Word.needs_full_stop(self) -> Bool {
+  not @punctuation.ends_with(".") and not @ends_with_mark()
 }
+
+fn Word.ends_with_mark(self) -> Bool { @punctuation.bytes.last() is some(last) and marks.has(last) }

@@ -43,6 +43,9 @@ pub type Instruction =
   | switch(Register)
   | ret(Value?)
 
+// Whether control can go on to the next instruction without a jump.
+pub fn Instruction.falls_through(self) -> Bool { self is not (:jump | :switch(_) | :ret(_)) }
+
 // A set of the things that an instruction can read or change. The low bits are the registers.
 pub type Locations { bits: u32 }
 

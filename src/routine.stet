@@ -10,14 +10,13 @@ pub const max_listing_bytes = 2_000_000_000
 pub type Routine {
   pub readonly instructions: List<Instruction> = [],
   pub readonly lines: List<u32> = [],  // Each instruction's line in the listing.
-  // A node for each instruction, and a last one for the caller, which every `ret` leads to, as does
-  // a last `call` or `nop`. A branch's first edge is the one that's taken if its test is true.
+  // A node for each instruction, and a last one for the caller, which is where a return leads. A
+  // branch's first edge is the one that's taken if its test is true.
   pub readonly flow: Graph = Graph.new(),
   pub readonly labels: Map<Text, u32> = Map(),
   pub readonly callees: List<Text> = [],
   pub readonly comments: Comments = Comments(),
-  labeled: List<u32> = [],                  // The values of `labels`, which are in rising order.
-  trailing_labels: Map<Text, Int> = Map(),  // The lines of those after the last instruction.
+  labeled: List<u32> = [],  // The values of `labels`, which are in rising order.
 }
 
 pub table Problem     | message: Str {
@@ -43,9 +42,13 @@ pub fn Routine.instruction_or_nop(self, node: u32) -> Instruction {
   @instructions.get(node) else :nop
 }
 
-// Whether control goes on past the listing's end from here, which counts as returning.
-pub fn Routine.runs_off_end_at(self, instruction: u32) -> Bool {
-  @is_caller(instruction + 1) and @instructions[instruction] is :call(_) | :nop
+// Going on from the listing's last instruction counts as returning.
+pub fn Routine.returns_without_ret(self, instruction: u32) -> Bool {
+  @is_caller(instruction + 1) and @instructions[instruction].falls_through()
+}
+
+fn may_come_last(instruction: Instruction) -> Bool {
+  not instruction.falls_through() or instruction is :call(_) | :nop
 }
 
 pub fn Routine.label_of(self, instruction: u32) -> Str? {
@@ -62,45 +65,74 @@ pub fn Routine.instruction_from(self, line: Int) -> u32? {
 pub fn parse(listing: [u8]) -> Routine {
   require listing.size <= max_listing_bytes
 
+  (body, trailer) = split_after_code(listing.strip_prefix("\u{feff}") else listing)
+
   // Labels are collected first, since a jump may name a later one.
-  var routine = Routine {}, count = 0, unfollowed_lines = List<Int>()
-  each_statement(listing, (line, label, code, _) => {
-    if label is some(name) {
-      routine.add_label(name, u32(count))
-      unfollowed_lines.push(line)
-    }
+  var parser = Parser {}
+  last_line = each_statement(body, 1, (statement, _) => parser.preview(statement))
+  _ = each_statement(
+    trailer,
+    last_line,
+    (statement, line) => parser.add_trailing_label(statement, line),
+  )
+  if parser.instruction_count == 0 { fail Mistake { line: none, problem: :empty } }
 
-    if not code.is_empty() {
-      count += 1
-      unfollowed_lines.clear()
-    }
-  })
-
-  if count == 0 { fail Mistake { line: none, problem: :empty } }
-  for line in reverse unfollowed_lines { routine.set_aside_last_label(line) }
-
-  each_statement(listing, (line, _, code, comment) => {
-    // A comment belongs to the instruction on its line, or else to the next one.
-    owner = routine.instructions.size
-    if comment is some(written) and owner < count { routine.comments.add(u32(owner), written) }
-    if not code.is_empty() { routine.add_instruction(code, u32(line), count) }
-  })
-
-  routine.flow.end_node()
-  routine
+  _ = each_statement(body, 1, (statement, line) => parser.add_statement(statement, line))
+  parser.routine.flow.end_node()
+  parser.routine
 }
 
-// Passes on each line's number, label, code and comment, and adds the line's number to any problem.
-fn each_statement(listing: [u8], handle: fn(Int, [u8]?, [u8], [u8]?) fails Problem | Mistake) {
-  var line = 0
-  for text in (listing.strip_prefix("\u{feff}") else listing).split('\n') {
-    line += 1
-    (statement, comment) = text.cut(';')
-    (first, rest) = statement.cut(':')
-    label = if rest is none { none } else { first.trim() }
-    code = (rest else first).trim()
-    handle(line, label, code, comment) catch Problem(problem) { fail Mistake { line, problem } }
+// One line of a listing. Its code is empty if it has no instruction.
+data Statement { label: [u8]?, code: [u8], comment: [u8]? }
+
+fn Statement.new(line: [u8]) -> Statement {
+  (uncommented, comment) = line.cut(';')
+  (first, rest) = uncommented.cut(':')
+  label = if rest is none { none } else { first.trim() }
+  Statement { label, code: (rest else first).trim(), comment }
+}
+
+// Returns a listing as far as its last instruction and that one's comment, and then the rest, where
+// a label names nothing and a comment belongs to nothing.
+fn split_after_code(listing: [u8]) -> ([u8], [u8]) {
+  var body = listing.trim_end()
+  while not body.is_empty() {
+    last_line_start = (body.find_last('\n') else -1) + 1
+    if not Statement(body[last_line_start..]).code.is_empty() { break }
+    body = body[..last_line_start].trim_end()
   }
+
+  (body, listing[body.size..])
+}
+
+// Passes on each statement with its line's number, and adds that number to any problem. Returns the
+// last line's number.
+fn each_statement(
+  lines: [u8],
+  first_line: Int,
+  handle: fn(Statement, Int) fails Problem | Mistake,
+) -> Int {
+  var line = first_line - 1
+  for text in lines.split('\n') {
+    line += 1
+    if text.is_empty() { continue }
+    handle(Statement(text), line) catch Problem(problem) { fail Mistake { line, problem } }
+  }
+
+  line
+}
+
+// A routine so far, with what's needed only while it's read.
+type Parser {
+  routine: Routine = Routine {},
+  instruction_count: Int = 0,               // In the whole listing, once it's been previewed.
+  trailing_labels: Map<Text, Int> = Map(),  // The lines of those after the last instruction.
+}
+
+// Notes a line's label, and counts its instruction.
+fn Parser.preview(edit self, statement: Statement) {
+  if statement.label is some(word) { @routine.add_label(word, u32(@instruction_count)) }
+  if not statement.code.is_empty() { @instruction_count += 1 }
 }
 
 fn Routine.add_label(edit self, word: [u8], instruction: u32) {
@@ -108,45 +140,52 @@ fn Routine.add_label(edit self, word: [u8], instruction: u32) {
   @labeled.push(instruction)
 }
 
-fn Routine.set_aside_last_label(edit self, line: Int) {
-  name = copy @labels.key_at(@labels.size - 1)
-  @labels.swap_remove(name)
-  @labeled.truncate(@labels.size)
-  @trailing_labels[name] = line
+fn Parser.add_trailing_label(edit self, statement: Statement, line: Int) {
+  name = parse_name(statement.label else return)
+  if @routine.labels.has(name) or @trailing_labels.put(name, line) is not none {
+    fail Problem.repeated_label
+  }
 }
 
-fn Routine.add_instruction(edit self, code: [u8], line: u32, caller: Int) {
+inline fn Parser.add_statement(edit self, statement: Statement, line: Int) {
+  // A comment belongs to the instruction on its line, or else to the next one.
+  if statement.comment is some(written) {
+    @routine.comments.add(u32(@routine.instructions.size), written)
+  }
+
+  if not statement.code.is_empty() { @add_instruction(statement.code, u32(line)) }
+}
+
+fn Parser.add_instruction(edit self, code: [u8], line: u32) {
+  (next, caller) = (@routine.instructions.size + 1, @instruction_count)
   var words = Words { rest: code }
-  instruction = parse_instruction(edit words, edit @callees)
+  instruction = parse_instruction(edit words, edit @routine.callees)
   match instruction {
     :jump | :branch(_, _, _) => @add_edge_to(words.name())
     :switch(_) => loop {
       @add_edge_to(words.name())
       if words.is_finished() { break }
     }
-    :ret(_) => @flow.add(caller)
+    :ret(_) => @routine.flow.add(caller)
     else => {}
   }
 
   if not words.is_finished() { fail Problem.extra_operand }
-  if instruction is not (:jump | :switch(_) | :ret(_)) {
-    next = @instructions.size + 1
-    if next == caller and instruction is not (:call(_) | :nop) { fail Problem.runs_off_end }
-    @flow.add(next)
-  }
+  if next == caller and not may_come_last(instruction) { fail Problem.runs_off_end }
+  if instruction.falls_through() { @routine.flow.add(next) }
 
-  @flow.end_node()
-  @instructions.push(instruction)
-  @lines.push(line)
+  @routine.flow.end_node()
+  @routine.instructions.push(instruction)
+  @routine.lines.push(line)
 }
 
-fn Routine.add_edge_to(edit self, label: Str) {
-  target = @labels.get(label) else {
+fn Parser.add_edge_to(edit self, label: Str) {
+  target = @routine.labels.get(label) else {
     line = @trailing_labels.get(label) else fail Problem.unknown_label
     fail Mistake { line, problem: :trailing_label }
   }
 
-  @flow.add(target)
+  @routine.flow.add(target)
 }
 
 // Reads an instruction as far as its labels, if it has any.

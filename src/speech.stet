@@ -37,7 +37,7 @@ pub fn describe(outline: Outline, part: Part) -> Text {
   line = labeled_line(routine, start)
   :region(number) = part else {
     said = "{place} {capitalized(line)}: {action(routine, start)}."
-    if routine.runs_off_end_at(start) { return "{said} The listing ends here." }
+    if routine.returns_without_ret(start) { return "{said} The listing ends here." }
     from = outline.last_jump_back_to(start) else return said
     return "{said} A loop starts here. {way_back(routine, from)}"
   }

@@ -2,7 +2,7 @@
 import graph { Graph }
 import ./layout { Layout }
 import ./order { has_live_code_first }
-import ./region { Edge, find_sources }
+import ./region { Edge, predecessor_ranges }
 import ./rules { can_return_to, can_step, is_in, is_jump_back, is_only_entered_at_start }
 import ./tree { Extent }
 
@@ -46,7 +46,7 @@ fn check_ways_in(flow: Graph, layout: Layout, ends: [u32]) {
     is_only_entered_at_start(flow, layout, Extent { start: u32(start), end })
   }
 
-  sources = find_sources(flow, layout)
+  predecessors = predecessor_ranges(flow, layout)
   for start in reverse 0..u32(ends.size) {
     invariant every done in start..ends.size {
       is_only_entered_at_start(flow, layout, Extent { start: u32(done), end: ends[done] })
@@ -65,7 +65,7 @@ fn check_ways_in(flow: Graph, layout: Layout, ends: [u32]) {
         }
       }
 
-      entered_from = sources[layout.nodes[inner]]
+      entered_from = predecessors[layout.nodes[inner]]
       if entered_from.start < start or entered_from.end > end or not inner < ends[inner] <= end {
         panic("control enters what an instruction dominates only through it")
       }

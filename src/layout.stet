@@ -1,7 +1,8 @@
-// Where each node of a routine's flow graph comes in the reading order.
+// Where each node of a routine's flow graph comes in some order. An outline's layout is the reading
+// order, and trails.stet has one of its own.
 
-// A *position* is an index in the reading order. Code that can't run follows the rest, and the
-// caller, which is the last node, comes last.
+// A *position* is an index in the order. Code that can't run follows the rest, and the caller,
+// which is the last node, comes last.
 pub type Layout {
   pub readonly nodes: List<u32>,      // The node at each position.
   pub readonly positions: List<u32>,  // Each node's position.
@@ -16,7 +17,7 @@ pub type Layout {
 
 const unplaced = u32.max_value()
 
-// Takes the live instructions in reading order, and adds the other nodes in the listing's order.
+// Takes the live instructions in order, and adds the other nodes as they come in the listing.
 pub fn Layout.new(take nodes: List<u32>, is_live: [Bool]) -> Layout {
   require nodes.first() == 0 and is_live.size < unplaced
   claim result.nodes.size == is_live.size
@@ -32,8 +33,8 @@ pub fn Layout.new(take nodes: List<u32>, is_live: [Bool]) -> Layout {
       at == unplaced or (at < position and nodes[at] == other)
     }
 
-    if positions[node] != unplaced { panic("the reading order has no instruction twice") }
-    if not is_live[node] { panic("the reading order has no dead code") }
+    if positions[node] != unplaced { panic("a layout's live nodes have no instruction twice") }
+    if not is_live[node] { panic("a layout's live nodes have no dead code") }
     positions[node] = Position(position)
   }
 
@@ -43,7 +44,7 @@ pub fn Layout.new(take nodes: List<u32>, is_live: [Bool]) -> Layout {
     }
 
     if positions[node] != unplaced { continue }
-    if is_live[node] { panic("the reading order has all the live code") }
+    if is_live[node] { panic("a layout's live nodes have all the live code") }
     positions[node] = Position(nodes.size)
     nodes.push(node)
   }

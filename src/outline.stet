@@ -68,21 +68,21 @@ pub fn Outline.new(take routine: Routine) -> Outline {
   top = tree.extent(tree.root())
   if top.start != 0 or top.end != count { panic("the last region is the whole routine") }
 
-  ranks = finishing_ranks(routine.flow)
-  regions = survey(routine, layout, tree, found, ranks)
+  finish_times = finish_times_of(routine.flow)
+  regions = survey(routine, layout, tree, found, finish_times)
   trails = Trails(routine, layout)
   demands = parallel.filled_by(
     machine.register_count,
     number => Demand(routine, layout, trails, u8(number)),
   )
   var outline = Outline { routine, tree, regions, trails, demands, layout }
-  outline.mark_exit_paths(ranks)
+  outline.mark_exit_paths(finish_times)
   outline.index_regions()
   if outline.count_of(:tangle) > 0 { outline.add_loops_in_tangles(dominated_ends) }
   outline
 }
 
-fn Outline.mark_exit_paths(edit self, ranks: [u32]) {
+fn Outline.mark_exit_paths(edit self, finish_times: [u32]) {
   var is_exit_path = List.filled(@layout.nodes.size, false), later_parts = List<Part>()
   for number in 0..u32(@regions.size) {
     if @regions[number].kind is not :loop { continue }
@@ -92,7 +92,7 @@ fn Outline.mark_exit_paths(edit self, ranks: [u32]) {
     // That one is still unmarked, since only a loop around this one could mark it.
     later_parts.clear()
     later_parts.extend(@tree.parts(:region(number))[1..])
-    later_parts.sort_by_int(part => ranks[@start_of(part)])
+    later_parts.sort_by_int(part => finish_times[@start_of(part)])
     var count: u32 = 0
     for part in later_parts {
       if @ways(part)
@@ -138,14 +138,14 @@ fn Outline.add_loops_in_tangles(edit self, dominated_ends: [u32]) {
   loops.sort_by_int(part => @tree.extent(part).start)
 }
 
-// Numbers the live nodes in the order that a depth-first search finishes them. An edge leads to a
-// lower rank unless it closes a circle.
-fn finishing_ranks(flow: Graph) -> List<u32> {
-  var ranks = List.filled(flow.node_count, u32(0))
+// Numbers the live nodes in the order that a depth-first search finishes them. An edge leads to an
+// earlier time unless it closes a circle.
+fn finish_times_of(flow: Graph) -> List<u32> {
+  var finish_times = List.filled(flow.node_count, u32(0))
 
   // allow(slow-guard): it checks just one node.
-  for rank, node in flow.postorder([0]) { ranks[node] = u32(rank) }
-  ranks
+  for time, node in flow.postorder([0]) { finish_times[node] = u32(time) }
+  finish_times
 }
 
 // Returns the instruction by which control enters a part.
@@ -174,11 +174,11 @@ pub fn Outline.ways(self, part: Part) -> [u32] {
 
 // Returns the largest part that control enters when it goes from a part to an instruction.
 pub fn Outline.entered(self, from: Part, instruction: u32) -> Part {
-  source = @tree.extent(from).start
+  origin = @tree.extent(from).start
   target = @layout.positions[instruction]
   index = @in_order.partition_point(number => {
     extent = @tree.extents[number]
-    extent.start < target or (extent.start == target and extent.has(source))
+    extent.start < target or (extent.start == target and extent.has(origin))
   })
 
   if @in_order.get(index) is some(number) and @tree.extents[number].start == target {

@@ -68,14 +68,21 @@ pub fn survey(
   layout: Layout,
   tree: Tree,
   spans: [Span],
-  ranks: [u32],
+  finish_times: [u32],
 ) -> List<Region> {
   require spans.size == tree.extents.size
   proved require belong_together(routine, layout, tree)
   claim result.size == tree.extents.size
   claim every number, region in result { region.is_true_of(routine, layout, tree.extents[number]) }
 
-  var so_far = Survey { routine, layout, tree, ranks, sources: find_sources(routine.flow, layout) }
+  var so_far = Survey {
+    routine,
+    layout,
+    tree,
+    finish_times,
+    predecessors: predecessor_ranges(routine.flow, layout),
+  }
+
   for span in spans { so_far.add_region(span.shape) }
   so_far.regions
 }
@@ -92,45 +99,46 @@ type Survey {
   routine: read Routine,
   layout: read Layout,
   tree: read Tree,
-  ranks: [u32],  // By node. An edge leads to a lower rank unless it closes a circle.
-  // By node. A range of positions that has all the live code that leads to it.
-  sources: List<Extent>,
+  finish_times: [u32],  // By node. An edge leads to an earlier time unless it closes a circle.
+  predecessors: List<Extent>,  // From `predecessor_ranges`.
   regions: List<Region> = [],
 }
   claim belong_together(@routine, @layout, @tree)
-  claim has_sources(@sources, @routine.flow, @layout, @layout.nodes.size)
+  claim covers_predecessors(@predecessors, @routine.flow, @layout, @layout.nodes.size)
   claim @regions.size <= @tree.extents.size
   claim every number, region in @regions {
     region.is_true_of(@routine, @layout, @tree.extents[number])
   }
 
-// `sources` covers the edges from the first `count` positions.
-spec fn has_sources(sources: [Extent], flow: Graph, layout: Layout, count: Int) -> Bool {
+// The ranges cover the edges from the first `count` positions.
+spec fn covers_predecessors(ranges: [Extent], flow: Graph, layout: Layout, count: Int) -> Bool {
   every from: u32 {
     every to: u32 {
       if can_step(flow, from, to) and layout.positions.get(from) is some(at) and at < count {
-        to < sources.size and sources[to].start <= at < sources[to].end
+        to < ranges.size and ranges[to].start <= at < ranges[to].end
       }
     }
   }
 }
 
-pub fn find_sources(flow: Graph, layout: Layout) -> List<Extent> {
-  claim has_sources(result, flow, layout, layout.live_count)
+// Returns a range of positions for each node, which has all the live code that leads straight to
+// it.
+pub fn predecessor_ranges(flow: Graph, layout: Layout) -> List<Extent> {
+  claim covers_predecessors(result, flow, layout, layout.live_count)
 
-  var sources = List.filled(flow.node_count, Extent { start: u32.max_value(), end: 0 })
+  var ranges = List.filled(flow.node_count, Extent { start: u32.max_value(), end: 0 })
   for at in 0..u32(layout.live_count) {
     targets = flow.successors(layout.nodes[at])
     for index, to in targets {
       invariant every done in targets[..index] {
-        done < sources.size and sources[done].start <= at < sources[done].end
+        done < ranges.size and ranges[done].start <= at < ranges[done].end
       }
 
-      sources[to] = Extent { start: min(sources[to].start, at), end: max(sources[to].end, at + 1) }
+      ranges[to] = Extent { start: min(ranges[to].start, at), end: max(ranges[to].end, at + 1) }
     }
   }
 
-  sources
+  ranges
 }
 
 // It looks only at the region's own parts, so that deep nesting costs nothing extra.
@@ -176,8 +184,8 @@ fn Survey.check_ways_in(self, number: u32) {
       }
     }
 
-    sources = @sources[@layout.nodes[@tree.extent(part).start]]
-    if index > 0 and (sources.start < extent.start or sources.end > extent.end) {
+    entered_from = @predecessors[@layout.nodes[@tree.extent(part).start]]
+    if index > 0 and (entered_from.start < extent.start or entered_from.end > extent.end) {
       panic("control enters a region only at its start")
     }
   }
@@ -244,7 +252,7 @@ fn Survey.note_edge(self, edit region: Region, extent: Extent, edge: Edge) {
     region.exit = edge
   } else if at == extent.start {
     region.to_start = edge
-  } else if @ranks[edge.to] >= @ranks[edge.from] {
+  } else if @finish_times[edge.to] >= @finish_times[edge.from] {
     region.to_middle = edge
   }
 }

@@ -59,7 +59,7 @@ type Primes {
 // instruction that its start dominates. Of those that end at one place, only the shortest is prime.
 fn find_primes(order: Order) -> List<Prime> {
   count = order.single_exit_ends.size
-  sources = order.flow.reversed()
+  predecessors = order.flow.reversed()
   var primes = Primes { longest_from: List.filled(count, 0), leading_to: List.filled(count, none) }
   var subtrees = List<u32>(), candidates = List<Candidate>()
   for at in 0..u32(count) {
@@ -68,8 +68,8 @@ fn find_primes(order: Order) -> List<Prime> {
     while subtrees.last() is some(start) and order.single_exit_ends[start] == end {
       // It splits after the last prime from its start, unless the rest goes back there.
       split = primes.longest_from[start]
-      if split == 0 or sources.successors(start).any(source => split <= source < end) {
-        primes.add(start, end, sources.successors(start))
+      if split == 0 or predecessors.successors(start).any(from => split <= from < end) {
+        primes.add(start, end, predecessors.successors(start))
       }
 
       _ = subtrees.pop()
@@ -77,32 +77,33 @@ fn find_primes(order: Order) -> List<Prime> {
 
     if end == count { break }
     (first_target, last_target) = extremes(order.flow.successors(at))
-    (first_source, _) = extremes(sources.successors(end))
+    (first_predecessor, _) = extremes(predecessors.successors(end))
     var nearest = Candidate { start: at, least_end: last_target }
-    while nearest.start > min(first_target, first_source) {
+    while nearest.start > min(first_target, first_predecessor) {
       outer = candidates.pop() else panic("place 0 is always a candidate")
-      (_, last_source) = extremes(sources.successors(nearest.start))
-      least_end = max(outer.least_end, max(nearest.least_end, last_source + 1))
+      (_, last_predecessor) = extremes(predecessors.successors(nearest.start))
+      least_end = max(outer.least_end, max(nearest.least_end, last_predecessor + 1))
       nearest = Candidate { start: outer.start, least_end }
     }
 
     candidates.push(nearest)
     if nearest.least_end <= end and order.single_exit_ends[nearest.start] != end {
       primes.leading_to[end] = u32(primes.found.size)
-      primes.add(nearest.start, end, sources.successors(nearest.start))
+      primes.add(nearest.start, end, predecessors.successors(nearest.start))
     }
   }
 
   primes.found
 }
 
-// `sources` are the places that have an edge to `start`.
-fn Primes.add(edit self, start: u32, end: u32, sources: [u32]) {
-  var prime = Prime { start, end, is_plain: end == start + 1 and not sources.has(start) }
+// `predecessors` are the places that have an edge to `start`.
+fn Primes.add(edit self, start: u32, end: u32, predecessors: [u32]) {
+  var prime = Prime { start, end, is_plain: end == start + 1 and not predecessors.has(start) }
 
   // If later code goes back to this start, it's a larger prime that continues the sequence. That
-  // can be so for very many primes, and the last source, which is the highest, settles it at once.
-  if @leading_to[start] is some(previous) and sources[sources.size - 1] < end {
+  // can be so for very many primes, and the last predecessor, which is the highest, settles it at
+  // once.
+  if @leading_to[start] is some(previous) and predecessors[predecessors.size - 1] < end {
     prime.has_previous = true
     @found[previous].has_next = true
   }

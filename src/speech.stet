@@ -103,12 +103,12 @@ fn way_back(routine: Routine, from: u32) -> Text {
 fn action(routine: Routine, instruction: u32) -> Text {
   targets = routine.flow.successors(instruction)
   match routine.instructions[instruction] {
-    :move(to, source) => "set r{to} to {value(source)}"
+    :move(to, operand) => "set r{to} to {value(operand)}"
     :compute(operator, to, left, right) => "set r{to} to r{left} {operator.spoken} {value(right)}"
     :load(to, address) => "load r{to} from memory at {value(address)}"
     :store(from, address) => "store r{from} in memory at {value(address)}"
     :input(to) => "read input into r{to}"
-    :output(source) => "output {value(source)}"
+    :output(operand) => "output {value(operand)}"
     :call(callee) => "call {spoken_name(routine.callees[callee])}"
     :nop => "do nothing"
     :jump => "go to {line_of(routine, targets[0])}"

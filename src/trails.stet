@@ -12,7 +12,7 @@ import ./walks { Walk, leads_to }
 // their place in reverse postorder, so that a long path mostly runs through neighboring memory. By
 // the listing's numbers, one search of a million shuffled jumps takes a third of a second.
 pub type Trails {
-  ranking: Layout,
+  ranking: Layout,  // A node's position in this layout is its rank.
   // The rest go by rank.
   forward: Steps,
   backward: Steps,

@@ -146,8 +146,8 @@ fn answer(outline: Outline, here: Part, question: Question) -> Text {
     :surroundings => speech.surroundings(outline, here)
     :parts(first) => speech.parts(outline, here, first)
     :ways(first) => speech.ways(outline, here, first)
-    :reads => "Reads {speech.locations(outline.effects(here).0)}."
-    :changes => "Changes {speech.locations(outline.effects(here).1)}."
+    :reads => "Reads {speech.locations(outline.effects(here).reads)}."
+    :changes => "Changes {speech.locations(outline.effects(here).changes)}."
     :needs => {
       check_live(outline, here)
       "Needs {speech.locations(values.needs(outline, here))}."

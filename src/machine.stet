@@ -123,3 +123,12 @@ pub fn Instruction.changes(self) -> Locations {
     :nop | :jump | :branch(_, _, _) | :switch(_) | :ret(_) => nowhere
   }
 }
+
+// What an instruction or a region reads and changes.
+pub data Effects { reads: Locations = nowhere, changes: Locations = nowhere }
+
+pub fn Effects.union(self, other: Effects) -> Effects {
+  Effects { reads: @reads.union(other.reads), changes: @changes.union(other.changes) }
+}
+
+pub fn Instruction.effects(self) -> Effects { Effects { reads: @reads(), changes: @changes() } }

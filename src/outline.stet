@@ -4,7 +4,7 @@ import parallel
 import ./demand { Demand }
 import ./jumps
 import ./layout { Layout }
-import ./machine { Locations }
+import ./machine { Effects, Locations }
 import ./order { reading_order }
 import ./region { Kind, Region, survey }
 import ./routine { Routine }
@@ -157,11 +157,9 @@ pub fn Outline.part_for(self, instruction: u32) -> Part {
 
 pub fn Outline.is_live(self, part: Part) -> Bool { @tree.extent(part).start < @layout.live_count }
 
-// Returns what a part reads, and what it changes.
-pub fn Outline.effects(self, part: Part) -> (Locations, Locations) {
-  if part is :region(number) { return (@regions[number].reads, @regions[number].changes) }
-  instruction = @routine.instructions[@start_of(part)]
-  (instruction.reads(), instruction.changes())
+pub fn Outline.effects(self, part: Part) -> Effects {
+  if part is :region(number) { return @regions[number].effects }
+  @routine.instructions[@start_of(part)].effects()
 }
 
 // Returns the nodes that control can go to from a part. They may include the caller.

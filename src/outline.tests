@@ -82,7 +82,7 @@ fn check_effects(outline: Outline, part: Part) {
     changes = changes.union(instruction.changes())
   }
 
-  expect outline.effects(part) == (reads, changes)
+  expect outline.effects(part) == Effects { reads, changes }
 }
 
 // Returns the top if it's a loop, and then each place where `find loop` stops.

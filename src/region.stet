@@ -1,7 +1,7 @@
 // Works out each region's kind, its way out, and what it reads and changes.
 import graph { Graph }
 import ./layout { Layout }
-import ./machine { Locations, nowhere }
+import ./machine { Effects }
 import ./order { has_live_code_first }
 import ./routine { Routine }
 import ./rules {
@@ -25,8 +25,7 @@ pub data Edge { from: u32, to: u32 }
 
 pub data Region {
   kind: Kind = :sequence,
-  reads: Locations = nowhere,
-  changes: Locations = nowhere,
+  effects: Effects = Effects {},
   test_count: u32 = 0,       // Its own parts that are branches, or switches with several ways.
   exit_path_count: u32 = 0,  // The parts that are on a loop's way out.
   exit: Edge? = none,        // One of the edges that leave it, which all go to the same place.
@@ -39,7 +38,7 @@ pub data Region {
 pub spec fn Region.is_true_of(self, routine: Routine, layout: Layout, extent: Extent) -> Bool {
   is_only_entered_at_start(routine.flow, layout, extent)
     and only_leaves_for(routine.flow, layout, extent, @exit?.to)
-    and are_effects(routine, layout, extent.start, extent.end, @reads, @changes)
+    and are_effects(routine, layout, extent.start, extent.end, @effects)
     and @has_real_edges(routine.flow, layout, extent)
     and if @kind is :loop {
       @to_start is not none and rules.can_return_to_start(routine.flow, layout, extent)
@@ -148,7 +147,7 @@ fn Survey.add_region(edit self, shape: Shape) {
   number = u32(@regions.size)
   @check_ways_in(number)
   var region = @follow_edges(number)
-  (region.reads, region.changes) = @effects(number)
+  region.effects = @effects(number)
   region.kind = kind_of(shape, region.to_start is not none, region.to_middle is not none)
   if region.to_start is some(edge) {
     proof rules.closes_a_circle(@routine.flow, @layout, @tree.extents[number], edge.from, edge.to)
@@ -257,31 +256,23 @@ fn Survey.note_edge(self, edit region: Region, extent: Extent, edge: Edge) {
   }
 }
 
-// Returns what a region reads, and what it changes.
-fn Survey.effects(self, number: u32) -> (Locations, Locations) {
+fn Survey.effects(self, number: u32) -> Effects {
   proved require number == @regions.size and number < @tree.extents.size
   spec extent = @tree.extents[number]
-  claim are_effects(@routine, @layout, extent.start, extent.end, result.0, result.1)
+  claim are_effects(@routine, @layout, extent.start, extent.end, result)
 
   parts = @tree.parts(:region(number))
-  var reads = nowhere, changes = nowhere
+  var found = Effects {}
   for index, part in parts {
     spec done = boundary(@tree.extents[..number], parts, extent.start, index)
 
-    invariant are_effects(@routine, @layout, extent.start, done, reads, changes)
+    invariant are_effects(@routine, @layout, extent.start, done, found)
 
-    match part {
-      :region(inner) => {
-        reads = reads.union(@regions[inner].reads)
-        changes = changes.union(@regions[inner].changes)
-      }
-      :instruction(position) => {
-        instruction = @routine.instructions[@layout.nodes[position]]
-        reads = reads.union(instruction.reads())
-        changes = changes.union(instruction.changes())
-      }
-    }
+    found = found.union(match part {
+      :region(inner) => @regions[inner].effects
+      :instruction(position) => @routine.instructions[@layout.nodes[position]].effects()
+    })
   }
 
-  (reads, changes)
+  found
 }

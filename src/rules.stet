@@ -1,7 +1,7 @@
 // The rules for a region, in terms of the routine's own instructions and edges.
 import graph { Graph }
 import ./layout { Layout }
-import ./machine { Instruction, Locations }
+import ./machine { Effects, Instruction }
 import ./routine { Routine }
 import ./tree { Extent }
 import ./walks { Walk, can_run, is_walk, leads_to, runs_along, runs_on }
@@ -123,13 +123,12 @@ pub spec fn are_effects(
   layout: Layout,
   start: Int,
   end: Int,
-  reads: Locations,
-  changes: Locations,
+  effects: Effects,
 ) -> Bool {
   every bit in 0..32 {
-    reads.has_bit(bit)
+    effects.reads.has_bit(bit)
         == (any at in start..end { instruction_at(routine, layout, at).reads().has_bit(bit) })
-      and changes.has_bit(bit)
+      and effects.changes.has_bit(bit)
         == any at in start..end { instruction_at(routine, layout, at).changes().has_bit(bit) }
   }
 }

@@ -56,8 +56,8 @@ pub fn describe(outline: Outline, part: Part) -> Text {
   }
 
   if region.exit is none and region.kind is not :unreachable { text.add("It never ends. ") }
-  text.add("Reads {locations(region.reads, brief_register_count)}. ")
-  text + "Changes {locations(region.changes, brief_register_count)}."
+  text.add("Reads {locations(region.effects.reads, brief_register_count)}. ")
+  text + "Changes {locations(region.effects.changes, brief_register_count)}."
 }
 
 // Warns of a part that runs less often than a listener would assume.

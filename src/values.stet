@@ -62,11 +62,11 @@ pub fn gives(outline: Outline, part: Part) -> Locations {
   require outline.is_live(part)
   claim every register: Register {
     result.has(machine.register(register))
-      == (outline.effects(part).1.has(machine.register(register))
+      == (outline.effects(part).changes.has(machine.register(register))
         and is_read_after(outline, part, register))
   }
 
-  changes = outline.effects(part).1
+  changes = outline.effects(part).changes
   machine.registers_where(register => {
     changes.has(machine.register(register)) and is_wanted_after(outline, part, register)
   })

@@ -1,7 +1,7 @@
 // Puts the outline into short sentences, with no symbols that a screen reader might skip.
 import ./machine { Instruction, Locations, Register, Value }
 import ./outline { Outline }
-import ./region { Kind, Region }
+import ./region { Kind }
 import ./routine { Routine }
 import ./tree { Part }
 
@@ -26,38 +26,17 @@ pub fn no_such(noun: Str, count: Int) -> Text {
 
 // Says where a part stands in its region, and what it is.
 pub fn describe(outline: Outline, part: Part) -> Text {
-  place = if outline.tree.siblings(part) is some((siblings, index)) {
-    "Part {(index + 1).with_commas()} of {siblings.size.with_commas()}{role(outline, part)}."
-  } else {
-    "Top."
+  description = match part {
+    :instruction(_) => describe_instruction(outline, outline.start_of(part))
+    :region(number) => describe_region(outline, number)
   }
 
-  routine = outline.routine
-  start = outline.start_of(part)
-  line = labeled_line(routine, start)
-  :region(number) = part else {
-    said = "{place} {capitalized(line)}: {action(routine, start)}."
-    if routine.returns_without_ret(start) { return "{said} The listing ends here." }
-    from = outline.last_jump_back_to(start) else return said
-    return "{said} A loop starts here. {way_back(routine, from)}"
-  }
+  "{place_in_region(outline, part)} {description}"
+}
 
-  region = outline.regions[number]
-  size = outline.tree.extent(part).size()
-  part_count = outline.tree.parts(part).size
-  var text =
-    "{place} {capitalized(region.kind.noun)} at {line}, with {size.with_noun("instruction")}"
-  if part_count < size { text.add(" in {part_count.with_noun("part")}") }
-  text.add(". ")
-  if control_note(routine, region, start) is some(note) { text.add("{note} ") }
-  if region.kind is :tangle {
-    loop_count = outline.loop_count_in(part)
-    if loop_count > 0 { text.add("It holds {loop_count.with_noun("loop")}. ") }
-  }
-
-  if region.exit is none and region.kind is not :unreachable { text.add("It never ends. ") }
-  text.add("Reads {locations(region.effects.reads, brief_register_count)}. ")
-  text + "Changes {locations(region.effects.changes, brief_register_count)}."
+fn place_in_region(outline: Outline, part: Part) -> Text {
+  (siblings, index) = outline.tree.siblings(part) else return "Top."
+  "Part {(index + 1).with_commas()} of {siblings.size.with_commas()}{role(outline, part)}."
 }
 
 // Warns of a part that runs less often than a listener would assume.
@@ -68,11 +47,38 @@ fn role(outline: Outline, part: Part) -> Str {
   if is_dead { ", in unreachable code" } else { "" }
 }
 
+fn describe_instruction(outline: Outline, instruction: u32) -> Text {
+  routine = outline.routine
+  var text = "{capitalized(labeled_line(routine, instruction))}: {action(routine, instruction)}."
+  if outline.last_jump_back_to(instruction) is some(from) {
+    text.add(" A loop starts here. {way_back(routine, from)}")
+  }
+
+  if routine.returns_without_ret(instruction) { text.add(" The listing ends here.") }
+  text
+}
+
+fn describe_region(outline: Outline, number: u32) -> Text {
+  region = outline.regions[number]
+  line = labeled_line(outline.routine, outline.start_of(:region(number)))
+  size = outline.tree.extents[number].size()
+  part_count = outline.tree.parts(:region(number)).size
+  var text = "{capitalized(region.kind.noun)} at {line}, with {size.with_noun("instruction")}"
+  if part_count < size { text.add(" in {part_count.with_noun("part")}") }
+  text.add(". ")
+  if control_note(outline, number) is some(note) { text.add("{note} ") }
+  if region.exit is none and region.kind is not :unreachable { text.add("It never ends. ") }
+  text.add("Reads {locations(region.effects.reads, brief_register_count)}. ")
+  text + "Changes {locations(region.effects.changes, brief_register_count)}."
+}
+
 // Says what makes a region the kind that it is.
-fn control_note(routine: Routine, region: Region, start: u32) -> Text? {
+fn control_note(outline: Outline, number: u32) -> Text? {
+  routine = outline.routine
+  region = outline.regions[number]
   match region.kind {
     :choice => {
-      question = match routine.instructions[start] {
+      question = match routine.instructions[outline.start_of(:region(number))] {
         :branch(comparison, left, right) => "whether r{left} {comparison.spoken} {value(right)}"
         :switch(selector) => "the value of r{selector}"
         else => panic("a choice starts with a test")
@@ -89,7 +95,11 @@ fn control_note(routine: Routine, region: Region, start: u32) -> Text? {
     }
     :tangle => {
       edge = region.to_middle else panic("a tangle has an edge to its middle")
-      "It circles from {line_of(routine, edge.from)} to {line_of(routine, edge.to)}, which is not its start."
+      (from, to) = (line_of(routine, edge.from), line_of(routine, edge.to))
+      note = "It circles from {from} to {to}, which is not its start."
+      loop_count = outline.loop_count_in(:region(number))
+      if loop_count == 0 { return note }
+      "{note} It holds {loop_count.with_noun("loop")}."
     }
     :routine => "Its second part can never run."
     :sequence | :unreachable => none

@@ -2,6 +2,7 @@
 import ./command { Command, Link, Move, Question }
 import ./machine { Register }
 import ./outline { Outline }
+import ./pages { Page }
 import ./speech
 import ./tree { Part }
 import ./values
@@ -20,14 +21,18 @@ pub fn Browser.obey(edit self, outline: Outline, typed: Command) -> Text {
   // Whoever moves, goes back or asks where they are hears about the place where they now stand.
   claim if self != old self or typed is :ask(:here) { result == speech.describe(outline, @here) }
 
-  match typed {
-    :go(move) => {
-      there = destination(outline, @here, move) catch refusal { return refusal.reason }
-      if there != @here { @history.push(replace(edit @here, there)) }
+  {
+    match typed {
+      :go(move) => {
+        there = destination(outline, @here, move)
+        if there != @here { @history.push(replace(edit @here, there)) }
+      }
+      :back => @here = @history.pop() else fail Refusal("There is no earlier position.")
+      :ask(question) => return answer(outline, @here, question)
+      :quit => return "Goodbye."
     }
-    :back => @here = @history.pop() else return "There is no earlier position."
-    :ask(question) => return answer(outline, @here, question) catch refusal { refusal.reason }
-    :quit => return "Goodbye."
+  } catch refusal {
+    return refusal.reason
   }
 
   speech.describe(outline, @here)
@@ -62,81 +67,45 @@ pub fn back_says_the_same(take browser: Browser, outline: Outline, move: Move) -
   browser.here == start or browser.obey(outline, :back) == heard
 }
 
+// Why a command can't be carried out.
 data Refusal { reason: Text }
+
+fn Refusal.new(take reason: Text) -> Refusal { Refusal { reason } }
 
 fn destination(outline: Outline, here: Part, move: Move) -> Part {
   match move {
     :top => outline.tree.root()
-    :inward => numbered_part(outline, here, 1)
-    :part(number) => numbered_part(outline, here, number)
-    :outward => :region(outline.tree.parent(here) else fail Refusal { reason: "This is the top." })
-    :next => neighbor(outline, here, 1) else fail Refusal { reason: "This is the last part." }
-    :previous => neighbor(outline, here, -1) else fail Refusal { reason: "This is the first part." }
-    :line(line) => outline.part_for(outline.routine.instruction_from(line)
-      else fail Refusal { reason: "That line is outside the routine." })
-    :label(name) => outline.part_for(outline.routine.labels.get(name)
-      else fail Refusal { reason: "There is no such label." })
-    :find(kind) => outline.next_of_kind(kind, here)
-      else fail Refusal { reason: "There is no {kind.noun} further on." }
-    :find_access(location) => outline.next_access(location, here) else fail Refusal {
-      reason: "Nothing further on reads or changes {speech.locations(location)}.",
+    :inward => pick("part", parts_of(outline, here), 1)
+    :part(number) => pick("part", parts_of(outline, here), number)
+    :outward => :region(outline.tree.parent(here) else fail Refusal("This is the top."))
+    :next => neighbor(outline, here, 1) else fail Refusal("This is the last part.")
+    :previous => neighbor(outline, here, -1) else fail Refusal("This is the first part.")
+    :line(line) => outline.part_for(
+      outline.routine.instruction_from(line) else fail Refusal("That line is outside the routine.")
+    )
+    :label(name) => outline.part_for(
+      outline.routine.labels.get(name) else fail Refusal("There is no such label.")
+    )
+    :find(kind) =>
+      outline.next_of_kind(kind, here) else fail Refusal("There is no {kind.noun} further on.")
+    :find_access(location) => outline.next_access(location, here)
+      else fail Refusal("Nothing further on reads or changes {speech.locations(location)}.")
+    :follow(way) => {
+      target = pick("way", ways_from(outline, here), way)
+      if outline.routine.is_caller(target) { fail Refusal("This returns to the caller.") }
+      outline.entered(here, target)
     }
-    :follow(way) => follow(outline, here, way)
-    :trace(link, register, number) => linked_part(outline, here, link, register, number)
-  }
-}
-
-fn linked_part(outline: Outline, here: Part, link: Link, register: Register, number: Int) -> Part {
-  nodes = links(outline, here, link, register)
-  if not 1 <= number <= nodes.size {
-    fail Refusal { reason: speech.no_such(link.name, nodes.size) }
-  }
-
-  node = nodes[number - 1]
-  if outline.routine.is_caller(node) {
-    fail Refusal { reason: "That value comes from the caller." }
-  }
-
-  outline.part_for(node)
-}
-
-fn links(outline: Outline, here: Part, link: Link, register: Register) -> List<u32> {
-  check_live(outline, here)
-  match link {
-    :source => values.sources_of(outline, here, register)
-    :use => {
-      nodes = values.uses_of(outline, here, register)
-      if nodes.is_empty() { fail Refusal { reason: "Nothing later reads that value." } }
-      nodes
+    :trace(link, register, number) => {
+      node = pick(link.name, links(outline, here, link, register), number)
+      if outline.routine.is_caller(node) { fail Refusal("That value comes from the caller.") }
+      outline.part_for(node)
     }
   }
-}
-
-fn check_live(outline: Outline, here: Part) {
-  if not outline.is_live(here) { fail Refusal { reason: "This code can never run." } }
-}
-
-fn follow(outline: Outline, here: Part, way: Int) -> Part {
-  ways = outline.ways(here)
-  if ways.is_empty() { fail Refusal { reason: speech.no_ways } }
-  if not 1 <= way <= ways.size { fail Refusal { reason: speech.no_such("way", ways.size) } }
-
-  target = ways[way - 1]
-  if outline.routine.is_caller(target) { fail Refusal { reason: "This returns to the caller." } }
-  outline.entered(here, target)
-}
-
-fn numbered_part(outline: Outline, here: Part, number: Int) -> Part {
-  parts = outline.tree.parts(here)
-  if parts.is_empty() { fail Refusal { reason: speech.no_parts } }
-  if not 1 <= number <= parts.size { fail Refusal { reason: speech.no_such("part", parts.size) } }
-
-  parts[number - 1]
 }
 
 fn neighbor(outline: Outline, here: Part, step: Int) -> Part? {
-  (siblings, index) = outline.tree.siblings(here)
-    else fail Refusal { reason: "This is the top. Type in to enter it." }
+  (siblings, index) =
+    outline.tree.siblings(here) else fail Refusal("This is the top. Type in to enter it.")
   siblings.get(index + step)
 }
 
@@ -144,8 +113,16 @@ fn answer(outline: Outline, here: Part, question: Question) -> Text {
   match question {
     :here => speech.describe(outline, here)
     :surroundings => speech.surroundings(outline, here)
-    :parts(first) => speech.parts(outline, here, first)
-    :ways(first) => speech.ways(outline, here, first)
+    :parts(first) => {
+      parts = parts_of(outline, here)
+      check_number("part", parts.size, first)
+      speech.parts(outline, parts, first)
+    }
+    :ways(first) => {
+      targets = ways_from(outline, here)
+      check_number("way", targets.size, first)
+      speech.ways(outline, here, targets, first)
+    }
     :reads => "Reads {speech.locations(outline.effects(here).reads)}."
     :changes => "Changes {speech.locations(outline.effects(here).changes)}."
     :needs => {
@@ -157,17 +134,62 @@ fn answer(outline: Outline, here: Part, question: Question) -> Text {
       "Gives {speech.locations(values.gives(outline, here))}."
     }
     :links(link, register, first) => {
-      speech.links(
-        outline.routine,
-        link.name,
-        register,
-        links(outline, here, link, register),
-        first,
-      )
+      nodes = links(outline, here, link, register)
+      check_number(link.name, nodes.size, first)
+      speech.links(outline.routine, link.name, register, nodes, first)
     }
-    :comment(page) => speech.comment(outline, here, page)
+    :comment(number) => speech.comment(comment_page(outline, here, number), number)
     :name => speech.full_names(outline, here)
     :summary => speech.summary(outline)
     :help => command.help
   }
+}
+
+fn parts_of(outline: Outline, here: Part) -> [Part] {
+  parts = outline.tree.parts(here)
+  if parts.is_empty() { fail Refusal("An instruction has no parts.") }
+  parts
+}
+
+fn ways_from(outline: Outline, here: Part) -> [u32] {
+  targets = outline.ways(here)
+  if targets.is_empty() { fail Refusal("Control goes nowhere from here.") }
+  targets
+}
+
+fn links(outline: Outline, here: Part, link: Link, register: Register) -> List<u32> {
+  check_live(outline, here)
+  match link {
+    :source => values.sources_of(outline, here, register)
+    :use => {
+      nodes = values.uses_of(outline, here, register)
+      if nodes.is_empty() { fail Refusal("Nothing later reads that value.") }
+      nodes
+    }
+  }
+}
+
+fn check_live(outline: Outline, here: Part) {
+  if not outline.is_live(here) { fail Refusal("This code can never run.") }
+}
+
+// A region has the comments of the instruction where it starts.
+fn comment_page(outline: Outline, here: Part, number: Int) -> Page {
+  comments = outline.routine.comments.at(outline.start_of(here))
+    else fail Refusal("There is no comment here.")
+  comments.page(number) catch e { fail no_such("page", e.page_count) }
+}
+
+// Returns the item that a typed number names, counting from 1.
+fn pick<T: Copy>(noun: Str, items: [T], number: Int) -> T {
+  check_number(noun, items.size, number)
+  items[number - 1]
+}
+
+fn check_number(noun: Str, count: Int, number: Int) {
+  if not 1 <= number <= count { fail no_such(noun, count) }
+}
+
+fn no_such(noun: Str, count: Int) -> Refusal {
+  Refusal("No such {noun}. This has {count.with_noun(noun)}.")
 }

@@ -1,6 +1,8 @@
-// Puts the outline into short sentences, with no symbols that a screen reader might skip.
+// Puts the outline into short sentences, with no symbols that a screen reader might skip. It
+// refuses nothing, since browser.stet has checked that there's something to say.
 import ./machine { Instruction, Locations, Register, Value }
 import ./outline { Outline }
+import ./pages { Page }
 import ./region { Kind }
 import ./routine { Routine }
 import ./tree { Part }
@@ -16,13 +18,6 @@ const page_size = 5
 const link_page_size = 3
 
 const spoken_parent_count = 3
-
-pub const no_parts = "An instruction has no parts."
-pub const no_ways = "Control goes nowhere from here."
-
-pub fn no_such(noun: Str, count: Int) -> Text {
-  "No such {noun}. This has {count.with_noun(noun)}."
-}
 
 // Says where a part stands in its region, and what it is.
 pub fn describe(outline: Outline, part: Part) -> Text {
@@ -144,16 +139,12 @@ pub fn surroundings(outline: Outline, part: Part) -> Text {
   text
 }
 
-pub fn parts(outline: Outline, part: Part, first: Int) -> Text {
-  inner = outline.tree.parts(part)
-  if inner.is_empty() { return no_parts }
+pub fn parts(outline: Outline, inner: [Part], first: Int) -> Text {
   page("part", "parts", page_size, inner.size, first, index => title(outline, inner[index]))
 }
 
 // Says where control can go from a part.
-pub fn ways(outline: Outline, part: Part, first: Int) -> Text {
-  targets = outline.ways(part)
-  if targets.is_empty() { return no_ways }
+pub fn ways(outline: Outline, part: Part, targets: [u32], first: Int) -> Text {
   instruction = outline.routine.instructions[outline.start_of(part)]
   page("way", "ways", page_size, targets.size, first, index => {
     target = targets[index]
@@ -184,7 +175,8 @@ pub fn links(routine: Routine, noun: Str, register: Register, nodes: [u32], firs
 
 // Reads out `size` of a list's items, from the one numbered `first`, and says how to hear the next.
 fn page(noun: Str, command: Str, size: Int, count: Int, first: Int, item: fn(Int) -> Text) -> Text {
-  if not 1 <= first <= count { return no_such(noun, count) }
+  require 1 <= first <= count
+
   next = min(first + size, count + 1)
   var sentences = List<Text>()
   for number in first..next {
@@ -211,16 +203,12 @@ pub fn full_names(outline: Outline, part: Part) -> Text {
   if sentences.is_empty() { "There is no name here." } else { sentences.join(" ") }
 }
 
-// Tells a page of the comments of the instruction where a part starts.
-pub fn comment(outline: Outline, part: Part, wanted: Int) -> Text {
-  pages =
-    outline.routine.comments.at(outline.start_of(part)) else return "There is no comment here."
-  found = pages.page(wanted) catch e { return no_such("page", e.page_count) }
-  next = "comment page {(wanted + 1).with_commas()}"
-  match found.sequel {
-    :nothing => "Comment: {found.words}"
-    :next_sentence => "Comment: {found.words} For more, type {next}."
-    :rest_of_sentence => "Comment: {found.words.trim_suffix(",")}, continued in {next}."
+pub fn comment(told: Page, page_number: Int) -> Text {
+  next = "comment page {(page_number + 1).with_commas()}"
+  match told.sequel {
+    :nothing => "Comment: {told.words}"
+    :next_sentence => "Comment: {told.words} For more, type {next}."
+    :rest_of_sentence => "Comment: {told.words.trim_suffix(",")}, continued in {next}."
   }
 }
 

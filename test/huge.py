@@ -5,21 +5,15 @@ deep recursion. An argument sets another size.
 Each shape has a dialogue: commands, with the answers that follow from the shape. It's given a number
 below HALF, which picks where in the routine it takes place."""
 import functools
-import os
 import random
 import statistics
-import subprocess
-import sys
-import time
 
-SIZE = int(sys.argv[1]) if len(sys.argv) > 1 else 1_000_000
-HALF = SIZE // 2
+from harness import HALF, SIZE, session_on
+
 THIRD = SIZE // 3
 ROUNDS = 50
 
-# These leave room for a slow, busy machine.
-MAX_SECONDS_TO_OPEN = 30
-MAX_MEDIAN_SECONDS_TO_ANSWER = 0.02
+MAX_MEDIAN_SECONDS_TO_ANSWER = 0.02  # This leaves room for a slow, busy machine.
 
 # One pass over a million items would get under that limit. So each command's best time, which load
 # hardly affects, is also compared with the usual command's.
@@ -268,37 +262,19 @@ MOVES = [
 
 
 def browse(shape, dialogue, expected):
-    with open("listing", "w") as listing:
-        listing.write("\n".join(shape()) + "\nend: ret\n")
-
-    began = time.monotonic()
-    pipe = subprocess.PIPE
-    with subprocess.Popen([os.environ["PROGRAM"], "listing"], stdin=pipe, stdout=pipe, text=True) as tool:
-        assert tool.stdout.readline().startswith("Top. ")
-        opening = time.monotonic() - began
-
-        def ask(command):
-            sent = time.monotonic()
-            print(command, file=tool.stdin, flush=True)
-            answer = tool.stdout.readline()
-            assert answer.endswith(".\n") and len(answer.split()) <= 70, (command, answer)
-            assert "not a command" not in answer, command
-            return answer, time.monotonic() - sent
-
-        summary, _ = ask("summary")
+    with session_on("\n".join(shape()) + "\nend: ret\n") as session:
+        summary, _ = session.ask("summary")
         assert expected in summary, summary
         for pick in [0, HALF - 1] + random.Random(2).sample(range(HALF), ROUNDS):
             for typed, expected_answer in dialogue(pick):
-                answers = [ask(command)[0] for command in typed.split("; ")]
-                assert answers[-1] == expected_answer + "\n", (typed, answers, expected_answer)
+                session.expect(typed, expected_answer)
 
         commands = [command for move in MOVES for command in [move] + QUESTIONS]
-        rounds = [[ask(command)[1] for command in commands] for _ in range(ROUNDS)]
+        rounds = [[session.ask(command)[1] for command in commands] for _ in range(ROUNDS)]
 
     slowest = max(sorted(times)[ROUNDS // 2] for times in zip(*rounds))
-    print(f"{shape.__name__}: opens in {opening:.2f} s, slowest command {slowest * 1000:.3f} ms")
-    assert tool.returncode == 0
-    assert opening < MAX_SECONDS_TO_OPEN and slowest < MAX_MEDIAN_SECONDS_TO_ANSWER
+    session.report(shape.__name__, slowest)
+    assert slowest < MAX_MEDIAN_SECONDS_TO_ANSWER
     best_times = [min(times) for times in zip(*rounds)]
     usual = statistics.median(best_times)
     for command, best in zip(commands, best_times):

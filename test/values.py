@@ -4,16 +4,10 @@ search. An argument sets another size.
 
 Each shape has a dialogue: commands, with the answers that follow from the shape. Every command is
 timed."""
-import os
 import random
-import subprocess
-import sys
-import time
 
-SIZE = int(sys.argv[1]) if len(sys.argv) > 1 else 1_000_000
-HALF = SIZE // 2
+from harness import HALF, SIZE, session_on
 
-MAX_SECONDS_TO_OPEN = 30  # This leaves room for a slow, busy machine.
 MAX_SECONDS_TO_ANSWER = 0.25  # For the best of several tries, which load hardly affects.
 TRIES = 10
 
@@ -108,30 +102,13 @@ def woven():
 
 def browse(shape, max_seconds_to_answer):
     lines, dialogue = shape()
-    with open("listing", "w") as listing:
-        listing.write("\n".join(lines))
+    with session_on("\n".join(lines)) as session:
+        slowest = max(
+            min(session.expect(f"top; {typed}", expected) for _ in range(TRIES)) for typed, expected in dialogue
+        )
 
-    began = time.monotonic()
-    pipe = subprocess.PIPE
-    with subprocess.Popen([os.environ["PROGRAM"], "listing"], stdin=pipe, stdout=pipe, text=True) as tool:
-        assert tool.stdout.readline().startswith("Top. ")
-        opening = time.monotonic() - began
-
-        def slowest_of(typed, expected):
-            times = []
-            for command in ["top"] + typed.split("; "):
-                sent = time.monotonic()
-                print(command, file=tool.stdin, flush=True)
-                answer = tool.stdout.readline()
-                times.append(time.monotonic() - sent)
-            assert answer == expected + "\n", (typed, answer, expected)
-            return max(times)
-
-        slowest = max(min(slowest_of(*exchange) for _ in range(TRIES)) for exchange in dialogue)
-
-    print(f"{shape.__name__}: opens in {opening:.2f} s, slowest command {slowest * 1000:.0f} ms")
-    assert tool.returncode == 0
-    assert opening < MAX_SECONDS_TO_OPEN and slowest < max_seconds_to_answer
+    session.report(shape.__name__, slowest)
+    assert slowest < max_seconds_to_answer
 
 
 for shape in [shuffled_jumps, random_jumps, wide_switch, nested_loops, ladder]:

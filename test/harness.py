@@ -5,11 +5,20 @@ import os
 import subprocess
 import sys
 import time
+import typing
 
 SIZE = int(sys.argv[1]) if len(sys.argv) > 1 else 1_000_000
 HALF = SIZE // 2
 
 MAX_SECONDS_TO_OPEN = 30  # This leaves room for a slow, busy machine.
+
+
+class Shape(typing.NamedTuple):
+    """A routine, and what the program has to say about it."""
+
+    lines: list[str]
+    dialogue: list[tuple[str, str]]  # What's typed, and the last answer to it.
+    in_summary: str = ""
 
 
 class Session:

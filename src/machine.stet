@@ -131,4 +131,6 @@ pub fn Effects.union(self, other: Effects) -> Effects {
   Effects { reads: @reads.union(other.reads), changes: @changes.union(other.changes) }
 }
 
-pub fn Instruction.effects(self) -> Effects { Effects { reads: @reads(), changes: @changes() } }
+pub inline fn Instruction.effects(self) -> Effects {
+  Effects { reads: @reads(), changes: @changes() }
+}

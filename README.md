@@ -1,13 +1,34 @@
 # A spoken outline of code
 
-This command lets you explore a compiled routine's control flow with a screen reader. It divides the routine into nested regions, each with one way in and one way out. You type a command, and it answers with one line of short sentences.
+This command lets a blind programmer explore the control flow of a compiled routine with a screen reader. It reads a listing for an invented machine, and divides the routine into nested regions, each with one way in and one way out. You type a command, and it answers with one line of short sentences.
+
+Its main rules are proved. Regions never partly overlap, a region is called a loop only if control can return to its start, and going back restores your previous position. The rules on regions rest on a check that's made on every run. Reading the listing, the wording of the answers and the speed are only tested. The sections "What's proved" and "What's only tested" give the details.
 
 ## Running it
+
+Build the program, and give it a listing.
 
     stet build
     tmp/main examples/totals.asm
 
-There is no prompt. In this session, the short lines are the typed ones.
+Type `help` to hear the commands, and `quit` to stop. That example's listing has these 14 lines.
+
+    ; Adds up the sizes of the r1 numbers at address r0, and prints the total unless it's 0.
+    totals: move r4, 0
+            add r1, r1, r0
+            jump check
+    next:   load r5, r0
+            bge r5, 0, plus
+            sub r4, r4, r5
+            jump step
+    plus:   add r4, r4, r5
+    step:   add r0, r0, 1
+    check:  blt r0, r1, next
+            beq r4, 0, done
+            out r4
+    done:   ret r4
+
+The program begins by describing the whole routine, and then waits with no prompt. In this session, each command that's typed is followed by its answer.
 
     Top. Sequence at line 2, label totals, with 13 instructions in 4 parts. Reads r0, r1, r4, r5 and memory. Changes r0, r1, r4, r5 and output. Type help for the commands.
     parts
@@ -23,7 +44,7 @@ There is no prompt. In this session, the short lines are the typed ones.
     back
     Part 1 of 2. Line 11, label check: if r0 is less than r1, go to line 5.
 
-It exits with 1 for a mistake in the listing, and with 2 for a wrong command line or a file that can't be read or is over 2 GB. It exits with 101 if its answers can't be written.
+The program exits with 1 for a mistake in the listing, and with 2 for a wrong command line or a file that can't be read or is over 2 GB. It exits with 101 if its answers can't be written.
 
 ## Regions
 
@@ -34,26 +55,28 @@ A region's parts are smaller regions and single instructions. Its kind says how 
 - In a loop, control can return to the start, and every circle through the parts passes the start.
 - In a tangle, control can circle without passing the start.
 
-A loop in the source isn't always a region. One with an early return may be part of a tangle. Its first instruction then says "A loop starts here", and where it goes back from. `find loop` stops there, `summary` counts it, and the tangle says how many loops it holds. This takes a jump back, which is a step to an instruction that control must already have passed. A circle with none is just a tangle. A loop that shares an endless loop's start is part of that loop. NOTES.md has the details.
+A region reads and changes whatever any of its instructions does. The program supposes that every test may go either way, even `bne r1, r1, top`.
 
-Code that no path reaches is set apart as unreachable code. A region reads and changes whatever any of its instructions does.
+A loop that the author wrote isn't always a region. One with an early return may be part of a tangle. Its first instruction then says "A loop starts here", and where it goes back from. `find loop` stops there, `summary` counts it, and the tangle says how many loops it holds. Such a loop needs a jump back, which is a step to an instruction that control must already have passed. A circle with no jump back is just a tangle.
+
+Code that no path reaches is set apart as unreachable code. The top region is then called a routine, and its two parts are the code that can run and the code that can't.
 
 ## Commands
 
-To move:
+These commands move you.
 
 - `in` or `i` enters the region, at its first part. `out` or `o` goes to the region around you.
 - `next` or `n`, and `previous` or `p`, step between a region's parts.
 - `part 3`, or just `3`, enters the region at that part.
 - `top` or `t` goes to the whole routine.
 - `line 12` and `label done` go to an instruction.
-- `find loop` goes to the next loop, inside this region or after it. It also takes `choice`, `tangle`, `sequence`, and `unreachable code` or just `unreachable`.
+- `find loop` goes to the next loop, inside this region or after it. It also takes `choice`, `tangle`, `sequence`, and `unreachable code` or just `unreachable`. It accepts `routine` too, but never finds one further on, since only the top can be a routine.
 - `find r4` goes to the next instruction that reads or changes r4, in the same order, even in unreachable code. It also takes `memory`, `input` and `output`.
 - `follow` or `f` goes where control goes from here. `follow 2` takes the second way.
 - `source r4` and `use r4` go to the first item that `sources r4` or `uses r4` lists, and `source r4 2` and `use r4 2` to the second. If it's the caller, you stay.
 - `back` or `b` undoes a move, as often as you like.
 
-To ask:
+These commands leave you where you are.
 
 - `here`, `h` or an empty line repeats the description.
 - `where` or `w` names the regions around you.
@@ -63,7 +86,7 @@ To ask:
 - `comment` tells what the comments here say, as the section on comments explains.
 - `name` says the label here and the name that a call calls, in full. Descriptions cut them at 40 characters.
 - `summary` or `s` counts the routine's instructions, loops, choices and tangles.
-- `help` lists the commands, and `quit` or `q` ends the session.
+- `help` or `?` lists the commands, and `quit` or `q` ends the session.
 
 ## Following a value
 
@@ -74,6 +97,9 @@ To ask:
 
 A list has the caller first, and then instructions in the listing's order. It says three at a time, and `sources r4 4` or `uses r4 4` goes on from the fourth.
 
+This session needs a fresh start, so run `tmp/main examples/totals.asm` again.
+
+    Top. Sequence at line 2, label totals, with 13 instructions in 4 parts. Reads r0, r1, r4, r5 and memory. Changes r0, r1, r4, r5 and output. Type help for the commands.
     find loop
     Part 2 of 4. Loop at line 11, label check, with 7 instructions in 2 parts. It goes back to its start from line 10. Reads r0, r1, r4, r5 and memory. Changes r0, r4 and r5.
     needs
@@ -83,7 +109,7 @@ A list has the caller first, and then instructions in the listing's order. It sa
     sources r4
     Source 1: line 2, set r4 to 0.
 
-Only r0 to r15 are traced, and the caller sets them all. A value lasts until its register is set again, and every test may go either way. An instruction reads before it sets, so a call reads and then sets r0 to r3. A return reads only its operand. Unreachable code plays no part, and there the answer is "This code can never run."
+Only r0 to r15 are traced, and the caller sets them all. A value lasts until its register is set again. An instruction reads before it sets, so a call reads and then sets r0 to r3. A return reads only its operand. Unreachable code plays no part, and there the answer is "This code can never run."
 
 ## Comments
 
@@ -93,7 +119,13 @@ An instruction has the comment on its own line, and those on the lines between i
 
 Decoration is left out. A symbol is any character but a letter, a digit or blank space, and a control character counts as blank space. A comment with no letter or digit is skipped, and leading semicolons are dropped. Three or more of one symbol in a row count as a space at either end of a comment, and four or more do anywhere. Any stretch of blank space is told as one space.
 
-Commas, full stops, colons, apostrophes and underscores stay. So does a `?` or `!` that ends a word, which ends a sentence and gets no full stop. Every other ASCII symbol is told by its name, so `if (c != 45)` is "if left paren c bang equals 45 right paren." Characters beyond ASCII are told as they're written. The names are:
+Commas, full stops, colons, apostrophes and underscores stay. So does a `?` or `!` that ends a word, which ends a sentence and gets no full stop. Every other ASCII symbol is told by its name, so `if (c != 45)` is "if left paren c bang equals 45 right paren." Characters beyond ASCII are told as they're written.
+
+Comments of more than 63 words in all, counted as they're told, come a page at a time, and `comment page 2` tells the second. A page ends with its last whole sentence. If it has none, it ends with ", continued in comment page 2." A word that doesn't fit moves whole to the next page, unless it's too long for any page.
+
+A full stop that ends a word ends a sentence, except in an ellipsis or after e.g, i.e, etc, cf or vs. So a page may end at any other abbreviation, such as "fig."
+
+These are the names of the symbols.
 
 - `!` bang
 - `"` quote
@@ -119,10 +151,6 @@ Commas, full stops, colons, apostrophes and underscores stay. So does a `?` or `
 - `|` vertical bar
 - `~` tilde
 
-Comments of more than 63 words in all, counted as they're told, come a page at a time, and `comment page 2` tells the second. A page ends with its last whole sentence. If it has none, it ends with ", continued in comment page 2." A word that doesn't fit moves whole to the next page, unless it's too long for any page.
-
-A full stop that ends a word ends a sentence, except in an ellipsis or after e.g, i.e, etc, cf or vs. So a page may end at any other abbreviation, such as "fig."
-
 ## The machine
 
 It has the registers r0 to r15, memory, an input and an output. A listing has an instruction on each line, and the routine starts at the first. A line may begin with a label and a colon, and a semicolon starts a comment. Commas or spaces separate operands. Below, a value is a register or a signed 32-bit decimal number.
@@ -140,11 +168,11 @@ It has the registers r0 to r15, memory, an input and an output. A listing has an
 
 A listing has to end with `ret`, `jump`, `switch`, `call` or `nop`, and any other ending is refused. Going on from a last `call` or `nop` counts as returning to the caller, as by a bare `ret`, and that instruction's description ends with "The listing ends here." A label after the last instruction is ignored, unless an instruction goes to it, and then the listing is refused.
 
-## What's proved and what's tested
+## What's proved
 
-The proofs are about what the program works out, and suppose that every test may go either way. The steps before and after that are only tested: reading the listing, knowing what a single instruction reads and changes, and looking a result up and putting it into words. The proofs don't rule out a crash. Nor do they show that every region or loop is found, or that a sequence, a choice or a tangle is rightly named.
+The proofs are about what the program works out after it has read a listing, and before it puts an answer into words. They don't rule out a crash.
 
-The search for regions isn't proved. Instead its result is checked on every run, before the first answer, and the program stops if a check fails. The checks are that each reachable instruction is placed once, that the regions nest inside one that holds the whole routine, and that no region has a second way in or out. If there's a tangle, the search for jumps back is checked too. Given those checks, these are proved:
+The search for regions isn't proved. Instead its result is checked on every run, before the first answer, and the program stops if a check fails. The checks are that each reachable instruction is placed once, that the regions nest inside one that holds the whole routine, and that no region has a second way in or out. If there's a tangle, the search for jumps back is checked too. Given those checks, these rules are proved.
 
 - Every instruction has exactly one place in the outline, is in the top region, and has exactly one innermost region.
 - Regions never partly overlap, and a region's parts fill it with no gap or overlap.
@@ -154,29 +182,77 @@ The search for regions isn't proved. Instead its result is checked on every run,
 - A region reads and changes just what its instructions do.
 - A place's sources and uses are just those that some path carries the value from or to. Each comes once, the caller first and the rest in the listing's order.
 - A place needs just the registers that control can read there before it sets them or leaves.
-- Of the registers that a place changes, it gives just those that can be read after control leaves it, before they're set again. That a value which is set inside can really get to the way out is only tested.
+- Of the registers that a place changes, it gives just those that can be read after control leaves it, before they're set again.
 
-These are proved with no such check:
+These rules are proved with no such check.
 
-- Back restores the position before the latest move, and can then undo the move before that. Questions change neither the position nor the history. Where a move takes you is only tested.
+- Back restores the position before the latest move, and can then undo the move before that. Questions change neither the position nor the history.
 - Whenever a move or back changes your position, the answer is the description that `here` gives of the new one. So after a move, back says just what `here` said before it.
-- Adding a comment to one instruction changes no other instruction's comments. That each comment is kept, in order and with the right instruction, is only tested.
-- The first step in cleaning a comment leaves no tab, LF, CR, escape or other byte below a space, and a page's words never hold an LF. That other control characters go too, and that the cleaned words are the ones told, is only tested.
-- Cutting a page from long comments loses no text, and the page is never empty or over 2,521 bytes. A page that holds a sentence's end is cut at a sentence's end. Finding where sentences end, keeping words whole, the limit of 63 words and going from one page to the next are only tested.
+- Adding a comment to one instruction changes no other instruction's comments.
+- The first step in cleaning a comment leaves no tab, line feed, carriage return, escape or other byte below a space. A page's words never hold a line feed.
+- Cutting one page from long comments loses no text, and the page is never empty or over 2,521 bytes. If the page holds a place that was marked as a sentence's end, it's cut at such a place.
 
-These are only tested:
+## What's only tested
 
-- The checks never fail, and the regions are those of a slow model that tries every way in and out. The tests cover every flow graph of up to four instructions with one or two targets each, and random ones of up to 300.
+Everything else is only tested. Most of these tests compare the program with a slow, simple model. They use random routines of up to several hundred instructions. The tests of regions and loops also try every flow graph of up to four instructions with one or two targets each, and the tests of values try those of up to three.
+
+These are tested of regions and loops.
+
+- The checks that are made on every run never fail, and the regions are those of a model that tries every way in and out.
+- Each region has the right kind, and the right parts are said to be on a loop's way out.
+- Parts come in the right order, though only a few examples show which alternative is last.
 - No choice is missed. The code from a test to where its ways meet again is a region, if it has no other way in, no jump back to the test and no endless loop inside.
-- No loop is missed. Every jump back belongs to a loop that `summary` counts, and that `find loop` reaches unless it's the top itself. The jumps back are compared with a slow search, on the same kinds of flow graph.
-- Each region has the right kind, and the right parts are said to be on a loop's way out. The order of parts is tested too, though only a few examples show which alternative is last. These tests go up to 800 instructions.
-- The answers. From every place in random listings of up to 500 instructions, each move and question is compared with a slow search. A region's lines, counts, reads and changes are checked against the listing, and so are the circle that a loop or a tangle names, which instructions say that a loop starts there, and the jump that they name. Each answer is one line of words, which is short unless it gives a long name in full.
-- Following values. `needs`, `gives`, `sources` and `uses` are compared with a slow search at every place in those listings, and in every flow graph of up to three steps with one or two targets each, whatever each step does to a register. How their lists are spoken and numbered, where `source`, `use` and `find r4` go, and the refusals are only tested.
-- Comments. At every place in those random listings, `comment` tells just the words that were written for the instruction that starts there, with no decoration and with each symbol's name. The pages of long comments are compared with a slow model. Comments of random characters are checked for plainness as other answers are, though an author's sentence may be long, and every letter and digit has to be heard once, in order.
-- Endings. Those random listings end with `ret`, `call` or `nop`, and some with labels after that. The endings that are refused are tested by examples.
-- Reading a listing or a command, what a single instruction reads and changes, how it's spoken, and printing the answers.
-- Size and speed. Fifteen shapes of routine, of a million instructions each, are browsed in the built program, and whole answers are checked at about 50 places in each. Values are followed through six more. On four cores, a typical one opens in under a second, and one that's all random jumps in 3 or 4. Following a value, or `find r4`, takes up to about 0.02 seconds in ordinary code, 0.07 among random jumps, and 0.23 in a shape that was built to defeat the search. Every other command takes well under a millisecond, even a million levels deep, but for a far page of huge comments: the last page of a million-line header takes about 0.02 seconds. Memory, measured by hand, is about 250 bytes for each instruction in a typical routine. A short comment on every instruction adds about 100 bytes to each, and 0.4 seconds to opening. At the limit of 2 GB, comments take about 12 seconds and 4 GB to open if they're prose, and 26 seconds and 6 GB if they're all symbols. These times don't cover many millions of scattered switch labels, each of which adds to the time and the memory. A million switches with 30 random labels each take half a minute and 1.6 GB to open, and 0.23 seconds for a search.
+- No loop is missed. Every jump back belongs to a loop that `summary` counts, and that `find loop` reaches unless it's the top itself.
+
+These are tested of commands and answers.
+
+- Each move goes to the right place, and each question gets the right answer or refusal.
+- The lines, counts, registers, circles and jumps that a description names are true of the listing.
+- Lists of sources and uses are spoken whole, and each number leads to its item.
+- A value that a place gives can really get from where it's set to the way out.
+- Each answer is one line of plain words. It's short, unless it gives a long name in full.
+
+These are tested of comments.
+
+- Each comment is heard at the right instruction, and every letter and digit is heard once, in order.
+- Decoration and all control characters are left out, and each symbol gets its name.
+- Sentences are marked as ending in the right places.
+- A page keeps its words whole and has at most 63 of them, and the next page goes on where it stopped.
+
+The rest is tested mainly by examples. That covers reading a listing or a command, the endings that a listing may have, what a single instruction reads and changes, how it's spoken, and printing the answers.
+
+## Size and speed
+
+A typical routine of a million instructions opens in about a second, and most commands then answer in well under a millisecond, even a million levels deep. None of this is proved. Tests run the built program on 21 routines of that size, and the figures here were measured by hand on four cores.
+
+Some listings of a million instructions take longer to open.
+
+- One that's all random jumps takes about 4 seconds.
+- A short comment on every instruction adds about half a second.
+
+Some commands take longer at that size.
+
+- Following a value, or `find r4`, takes up to about 0.02 seconds in ordinary code. It takes 0.07 seconds among random jumps, and 0.23 in a routine that was built to defeat the search.
+- A page of comments takes longer the further on it is. The last page of a million-line header takes 0.02 to 0.04 seconds.
+
+A typical routine takes about 250 bytes of memory for each instruction, and a short comment adds about 100.
+
+A listing may be as large as 2 GB. That much prose in comments has taken 12 to 45 seconds to open, and needs 4 GB. If the comments are all symbols, it has taken 26 to 55 seconds, and needs 6 GB.
+
+These times don't cover many millions of scattered switch labels, each of which adds to the time and the memory. A million switches with 30 random labels each take half a minute and 1.6 GB to open, and 0.23 seconds for a search.
 
 ## The code
 
-In src/, routine.stet reads the listing, walks.stet finds the code that can run, order.stet and layout.stet put it in reading order, spans.stet finds the regions, tree.stet nests them, region.stet checks and classifies them, and jumps.stet finds the jumps back. rules.stet defines what's proved of a region and of a jump back, and outline.stet holds the result. trails.stet searches for where a value goes, demand.stet works out in advance where each register is wanted, and values.stet answers from those two. paths.stet defines what's proved of them. wording.stet puts a comment into plain words, and comments.stet keeps the comments and cuts them into pages. command.stet, browser.stet and speech.stet hold the conversation.
+NOTES.md lists the rules that must always hold, and the finer ones that this page leaves out. The program is in src/.
+
+- routine.stet reads the listing, and machine.stet defines its instructions.
+- walks.stet finds the code that can run, and order.stet and layout.stet put it in reading order.
+- spans.stet finds the regions, tree.stet nests them, region.stet checks and classifies them, and jumps.stet finds the jumps back. outline.stet holds the result, and rules.stet defines what's proved of it.
+- trails.stet searches for where a value goes, demand.stet works out in advance where each register is wanted, and values.stet answers from those two. paths.stet defines what's proved of them.
+- comments.stet keeps each instruction's comments, wording.stet has the rules for their words, and pages.stet stores them and cuts them into pages.
+- command.stet reads a command, browser.stet carries it out or refuses it, and speech.stet words the descriptions and lists. main.stet runs the conversation.
+
+The tests and their slow models are the .tests files in src/, and the scripts in test/ run the built program. These two commands check everything.
+
+    stet prove --thorough
+    stet test --thorough --scripts
